@@ -1,0 +1,26 @@
+// A sound, as a villager hears it.
+import ./notes { Note }
+import ./valley { Paces, Point }
+
+pub const max_strokes = 5
+
+pub type Strokes = Int where 1 <= it <= max_strokes
+
+// Villagers have no ear for overtones. They notice only the lowest note, and count the strokes.
+pub data Call { pitch: Note, strokes: Strokes }
+
+pub fn Call.new(pitch: Note, strokes: Strokes) -> Call { Call { pitch, strokes } }
+
+// One stroke too many or too few is as far off as two notes of the scale.
+pub fn Call.distance(self, other: Call) -> Int {
+  claim result >= 0 and (result == 0) == (self == other)
+
+  (Int(@pitch) - Int(other.pitch)).abs() + 2 * (@strokes - other.strokes).abs()
+}
+
+pub data Sound { call: Call, from: Point, reach: Paces }
+
+pub fn Sound.reaches(self, point: Point) -> Bool {
+  (across, down) = (point.x - @from.x, point.y - @from.y)
+  across * across + down * down <= @reach * @reach
+}
