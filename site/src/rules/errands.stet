@@ -1,0 +1,90 @@
+// Who is away on what errand, how a sound changes that, and what it does to the roads.
+import ./sounds { Sound }
+import ./valley { Point, Road }
+import ./villagers { Signal, Villager, road_closed_by, road_opened_by }
+
+// A time is a count of minutes from the first day's midnight.
+pub data Errand { signal: Signal, until: Int }
+
+pub data Errands { by_villager: Map<Villager, Errand> = Map() }
+
+pub fn Errands.of(self, villager: Villager) -> Errand? { @by_villager.get(villager) }
+
+pub fn Errands.position(self, villager: Villager) -> Point {
+  if @of(villager) is some(errand) { errand.signal.to } else { villager.post }
+}
+
+pub fn Errands.is_running(self, signal: Signal) -> Bool { @of(signal.who)?.signal == signal }
+
+// Sends everyone within earshot on an errand, even if they were busy with another. Returns what
+// each of them took the sound for.
+pub fn Errands.hear(edit self, sound: Sound, until: Int) -> List<Signal> {
+  claim result == reactions_to(sound, old self)
+  claim every villager: Villager {
+    if sound.reaches((old self).position(villager)) {
+      @of(villager) == Errand { signal: villager.interpret(sound.call), until }
+    } else {
+      @of(villager) == (old self).of(villager)
+    }
+  }
+
+  reactions = reactions_to(sound, self)
+  hearers = @within_earshot(sound)
+  for i, hearer in hearers {
+    invariant every villager: Villager {
+      if hearers[..i].has(villager) {
+        @of(villager) == Errand { signal: villager.interpret(sound.call), until }
+      } else {
+        @of(villager) == (old self).of(villager)
+      }
+    }
+
+    @by_villager[hearer] = Errand { signal: hearer.interpret(sound.call), until }
+  }
+
+  reactions
+}
+
+pub fn Errands.within_earshot(self, sound: Sound) -> List<Villager> {
+  claim every villager: Villager { result.has(villager) == sound.reaches(@position(villager)) }
+
+  Villager.all.filter(villager => sound.reaches(@position(villager)))
+}
+
+pub fn reactions_to(sound: Sound, errands: Errands) -> List<Signal> {
+  claim every signal: Signal {
+    result.has(signal)
+      == (sound.reaches(errands.position(signal.who))
+        and signal == signal.who.interpret(sound.call))
+  }
+
+  errands.within_earshot(sound).map(villager => villager.interpret(sound.call))
+}
+
+pub fn Errands.finish_by(edit self, time: Int) {
+  @by_villager.retain((_, errand) => errand.until > time)
+}
+
+// The errand that stands in a road's way, if there is one.
+pub fn Errands.blocking(self, road: Road) -> Signal? {
+  Signal.all.first_where(signal => road_closed_by(signal) == road and @is_running(signal))
+}
+
+// Whether a road is free of its usual obstacle.
+pub fn Errands.clears(self, road: Road) -> Bool {
+  road.obstacle is none
+    or Signal.all.any(signal => road_opened_by(signal) == road and @is_running(signal))
+}
+
+pub fn Errands.is_open(self, road: Road) -> Bool { @clears(road) and @blocking(road) is none }
+
+// When a road will next open or shut if nothing more is struck, or none if it never will.
+pub fn Errands.next_change(self, road: Road) -> Int? {
+  var later = self
+  for time in @by_villager.values().map(errand => errand.until).sorted() {
+    later.finish_by(time)
+    if later.is_open(road) != @is_open(road) { return time }
+  }
+
+  none
+}
