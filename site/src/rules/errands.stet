@@ -16,12 +16,17 @@ pub fn Errands.position(self, villager: Villager) -> Point {
 
 pub fn Errands.is_running(self, signal: Signal) -> Bool { @of(signal.who)?.signal == signal }
 
+// Nobody is startled by their own alarm.
+fn Errands.notices(self, villager: Villager, sound: Sound) -> Bool {
+  sound.reaches(@position(villager)) and sound.maker != villager
+}
+
 // Sends everyone within earshot on an errand, even if they were busy with another. Returns what
 // each of them took the sound for.
 pub fn Errands.hear(edit self, sound: Sound, until: Int) -> List<Signal> {
   claim result == reactions_to(sound, old self)
   claim every villager: Villager {
-    if sound.reaches((old self).position(villager)) {
+    if (old self).notices(villager, sound) {
       @of(villager) == Errand { signal: villager.interpret(sound.call), until }
     } else {
       @of(villager) == (old self).of(villager)
@@ -46,16 +51,15 @@ pub fn Errands.hear(edit self, sound: Sound, until: Int) -> List<Signal> {
 }
 
 pub fn Errands.within_earshot(self, sound: Sound) -> List<Villager> {
-  claim every villager: Villager { result.has(villager) == sound.reaches(@position(villager)) }
+  claim every villager: Villager { result.has(villager) == @notices(villager, sound) }
 
-  Villager.all.filter(villager => sound.reaches(@position(villager)))
+  Villager.all.filter(villager => @notices(villager, sound))
 }
 
 pub fn reactions_to(sound: Sound, errands: Errands) -> List<Signal> {
   claim every signal: Signal {
     result.has(signal)
-      == (sound.reaches(errands.position(signal.who))
-        and signal == signal.who.interpret(sound.call))
+      == (errands.notices(signal.who, sound) and signal == signal.who.interpret(sound.call))
   }
 
   errands.within_earshot(sound).map(villager => villager.interpret(sound.call))

@@ -1,6 +1,7 @@
 // A sound, as a villager hears it.
 import ./notes { Note }
 import ./valley { Paces, Point }
+import ./villagers { Villager }
 
 pub const max_strokes = 5
 
@@ -18,7 +19,8 @@ pub fn Call.distance(self, other: Call) -> Int {
   (Int(@pitch) - Int(other.pitch)).abs() + 2 * (@strokes - other.strokes).abs()
 }
 
-pub data Sound { call: Call, from: Point, reach: Paces }
+// `maker` is none for a sound that the clapper made.
+pub data Sound { call: Call, from: Point, reach: Paces, maker: Villager? = none }
 
 pub fn Sound.reaches(self, point: Point) -> Bool {
   (across, down) = (point.x - @from.x, point.y - @from.y)

@@ -18,7 +18,7 @@ pub table Thing | label: Str | stop: Stop | tone: Tone | reach: Paces = 330
   anvil          | "anvil"          | :forge     | :plain(:a4, :a5) | 235 | :iron
   barrel         | "water barrel"   | :forge     | :plain(:a3, :a4) | 135 | :wood
   cider_vat      | "cider vat"      | :orchard   | :plain(:g3, :g4) | 185 | :wood
-  watering_can   | "watering can"   | :orchard   | :plain(:c5, :g5) | 140 | :tin
+  watering_can   | "watering can"   | :orchard   | :plain(:c5, :g5) | 150 | :tin
   trough         | "trough"         | :pasture   | :plain(:c4, :c5) | 110 | :stone
   shears         | "shears"         | :pasture   | :plain(:d5, :g5) | 175 | :iron
   wheel          | "mill wheel"     | :mill      | :plain(:g3, :d4) | 190 | :wood

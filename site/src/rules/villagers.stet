@@ -123,5 +123,5 @@ pub table alarm_raised_by(signal: Signal) -> Alarm? {
 // An alarm is sounded from the place that the errand leads to.
 pub fn Signal.alarm_sound(self) -> Sound? {
   alarm = try alarm_raised_by(self)
-  Sound { call: alarm.call, from: @to, reach: alarm.reach }
+  Sound { call: alarm.call, from: @to, reach: alarm.reach, maker: @who }
 }

@@ -1,0 +1,134 @@
+// A strike, and all that comes of it as villagers pass the word on.
+import ./bells { Tuning }
+import ./errands { Errands, reactions_to }
+import ./notes { Note }
+import ./sounds { Sound, Strokes }
+import ./things { Thing }
+import ./villagers { Signal, Villager }
+
+// An alarm was raised because someone took the earlier wave at this index for this signal.
+pub data Cause { wave: Size, signal: Signal }
+
+// One sound going out over the valley, with everyone's errands before and after it.
+pub type Wave {
+  pub readonly sound: Sound,
+  pub readonly cause: Cause?,
+  pub readonly before: Errands,
+  pub readonly reactions: List<Signal>,
+  pub readonly after: Errands,
+}
+  claim @reactions == reactions_to(@sound, @before)
+  // Nobody leaves what they were doing for a sound that they couldn't hear.
+  claim every villager: Villager {
+    @sound.reaches(@before.position(villager)) or @after.of(villager) == @before.of(villager)
+  }
+
+fn Wave.new(sound: Sound, cause: Cause?, before: Errands, until: Int) -> Wave {
+  var after = before
+  reactions = after.hear(sound, until)
+  Wave { sound, cause, before, reactions, after }
+}
+
+pub type Strike {
+  pub readonly number: Int,
+  pub readonly time: Int,
+  pub readonly thing: Thing,
+  pub readonly strokes: Strokes,
+  pub readonly notes: List<Note>,
+  pub readonly waves: List<Wave>,
+}
+  // The first wave is the strike itself, and every other leads back to it.
+  claim @waves.size >= 1 and @waves[0].cause is none
+  claim every i in 1..@waves.size { follows_from_earlier(@waves, i) }
+  // Each wave finds the villagers where the last one left them.
+  claim every i in 1..@waves.size { identical(@waves[i].before, @waves[i - 1].after) }
+
+spec fn follows_from_earlier(waves: [Wave], i: Int) -> Bool {
+  waves[i].cause is some(cause)
+    and cause.wave < i
+    and waves[cause.wave].reactions.has(cause.signal)
+    and cause.signal.alarm_sound() == waves[i].sound
+}
+
+// `errands` are those under way beforehand, and the new ones last `until` the given time.
+pub fn Strike.new(
+  number: Int,
+  time: Int,
+  thing: Thing,
+  strokes: Strokes,
+  tuning: Tuning,
+  errands: Errands,
+  until: Int,
+) -> Strike {
+  claim (result.number, result.time, result.thing, result.strokes) == (number, time, thing, strokes)
+  claim result.notes == thing.notes(tuning)
+  claim result.waves[0].sound == thing.sound(tuning, strokes) and result.waves[0].before == errands
+
+  var waves: List<Wave> = [Wave(thing.sound(tuning, strokes), none, errands, until)]
+  while next_alarm(waves) is some((cause, sound)) {
+    waves.push(Wave(sound, cause, waves[waves.size - 1].after, until))
+  }
+
+  Strike { number, time, thing, strokes, notes: thing.notes(tuning), waves }
+}
+
+// Villagers raise their alarms in the order that they were roused, unless they've changed their
+// minds since. Each does so at most once for a strike, so every uproar ends.
+fn next_alarm(waves: [Wave]) -> (Cause, Sound)? {
+  claim if result is some((cause, sound)) {
+    cause.wave < waves.size
+      and waves[cause.wave].reactions.has(cause.signal)
+      and cause.signal.alarm_sound() == sound
+  }
+
+  latest = try waves.last()
+  for i, wave in waves {
+    for signal in wave.reactions {
+      sound = signal.alarm_sound() else continue
+      has_had_turn =
+        waves.any(other => other.cause is some(cause) and cause.signal.who == signal.who)
+      if latest.after.is_running(signal) and not has_had_turn {
+        return (Cause { wave: i, signal }, sound)
+      }
+    }
+  }
+
+  none
+}
+
+pub fn Strike.outcome(self) -> Errands { @waves[@waves.size - 1].after }
+
+// One villager's reaction, with the number of the strike that began it and the index of the wave
+// that they heard.
+pub data Disturbance { strike: Int, wave: Size, signal: Signal }
+
+pub fn Strike.disturbances(self) -> List<Disturbance> {
+  // No strike is blamed for something that it didn't start, and nothing that it started is left
+  // out.
+  claim every one in result {
+    one.strike == @number and one.wave < @waves.size and @waves[one.wave].reactions.has(one.signal)
+  }
+
+  claim every wave in 0..@waves.size {
+    every signal in @waves[wave].reactions {
+      result.has(Disturbance { strike: @number, wave, signal })
+    }
+  }
+
+  var found = List<Disturbance>()
+  for wave in 0..@waves.size {
+    found.append(@waves[wave].reactions.map(signal => Disturbance {
+      strike: @number,
+      wave,
+      signal,
+    }))
+  }
+
+  found
+}
+
+// The signals whose alarms carried this strike as far as a wave, earliest first.
+pub fn Strike.chain_to(self, wave: Size) -> List<Signal> {
+  cause = @waves[wave].cause else return []
+  @chain_to(cause.wave) + [cause.signal]
+}
