@@ -1,0 +1,94 @@
+// One game: where the clapper is, what it has struck, and the moves that it can make.
+import ./bells { Tuning }
+import ./errands { Errands }
+import ./sounds { Strokes }
+import ./strikes { Strike }
+import ./things { Thing }
+import ./valley { Stop, road_between }
+
+// These are all in minutes.
+const dawn = 6 * 60
+pub const move_length = 10
+pub const errand_length = 60
+
+pub type Move = walk(to: Stop) | strike(thing: Thing, strokes: Strokes) | rest | stay_for_good
+
+pub type Day {
+  pub readonly tuning: Tuning,
+  pub readonly time: Int = dawn,
+  pub readonly stop: Stop = :ditch,
+  pub readonly errands: Errands = Errands {},
+  pub readonly strikes: List<Strike> = [],
+  pub readonly is_over: Bool = false,
+}
+  // A strike's number names it alone, and it's on record with the sound that it really made.
+  claim every i, strike in @strikes {
+    strike.number == i + 1
+      and strike.notes == strike.thing.notes(@tuning)
+      and strike.waves[0].sound == strike.thing.sound(@tuning, strike.strokes)
+  }
+  // Nobody ends up in the wrong bell.
+  claim if @is_over { has_rung_true(@strikes, @stop, @tuning) }
+
+pub fn Day.new(tuning: Tuning) -> Day { Day { tuning } }
+
+fn has_rung_true(strikes: [Strike], stop: Stop, tuning: Tuning) -> Bool {
+  strikes.any(strike => strike.thing.stop == stop and strike.thing.tone == :bell(tuning.home))
+}
+
+pub fn Day.allows(self, move: Move) -> Bool {
+  if @is_over { return false }
+  match move {
+    :walk(to) => road_between(@stop, to) is some(road) and @errands.is_open(road)
+    :strike(thing, _) => thing.stop == @stop
+    :rest => true
+    :stay_for_good => has_rung_true(@strikes, @stop, @tuning)
+  }
+}
+
+pub fn Day.play(edit self, move: Move) {
+  claim if not (old self).allows(move) { identical(self, old self) }
+
+  // The remembered chord never changes, and neither does the past.
+  claim identical(@tuning, old @tuning)
+  claim every i, strike in old @strikes { identical(@strikes[i], strike) }
+  claim if (old self).allows(move) and move is :strike(thing, strokes) {
+    @strikes.size == old @strikes.size + 1
+      and @strikes.last() is some(latest)
+      and (latest.thing, latest.strokes, latest.time) == (thing, strokes, old @time)
+      and latest.waves[0].before == old @errands
+  } else {
+    @strikes.size == old @strikes.size
+  }
+
+  if not @allows(move) { return }
+  match move {
+    :walk(to) => {
+      @stop = to
+      @pass_time(move_length)
+    }
+    :strike(thing, strokes) => @strike(thing, strokes)
+    :rest => @pass_time(errand_length)
+    :stay_for_good => @is_over = true
+  }
+}
+
+fn Day.strike(edit self, thing: Thing, strokes: Strokes) {
+  until = @time + move_length + errand_length
+  strike = Strike(@strikes.size + 1, @time, thing, strokes, @tuning, @errands, until)
+  @errands = strike.outcome()
+  @strikes.push(strike)
+  @pass_time(move_length)
+}
+
+fn Day.pass_time(edit self, minutes: Int) {
+  @time += minutes
+  @errands.finish_by(@time)
+}
+
+pub fn play_all(tuning: Tuning, moves: [Move]) -> Day {
+  var day = Day(tuning)
+  for move in moves { day.play(move) }
+
+  day
+}
