@@ -1,0 +1,34 @@
+.map { display: block; width: 100%; user-select: none; }
+text { text-anchor: middle; fill: var(--ink); }
+
+.verge, .surface { fill: none; stroke-linecap: round; transition: all 0.6s; }
+.verge { stroke: #a8925f; stroke-width: 12; }
+.surface { stroke: #f4e6bd; stroke-width: 9; }
+.shut .verge { opacity: 0; }
+.shut .surface { stroke: #75674a; stroke-width: 3.5; stroke-dasharray: 1 9; }
+.clearing { fill: #f4e6bd; stroke: #a8925f; }
+.obstacle { transition: opacity 0.9s, translate 0.9s; }
+.obstacle.cleared { opacity: 0; translate: 24px -14px; }
+.no-entry { fill: #c0392b; stroke: white; stroke-width: 2.5; }
+
+.stop { cursor: pointer; }
+.sign rect { fill: var(--cream); opacity: 0.8; transition: fill 0.3s; }
+.sign text { font-size: 15px; font-weight: 600; }
+.near rect { fill: var(--gold); opacity: 1; stroke: var(--ink); stroke-width: 1.5; }
+.near:hover rect { fill: white; }
+
+.figure { transition: translate 1.1s ease-in-out; }
+.figure text {
+  font-size: 13px;
+  font-style: italic;
+  stroke: #e9edc8;
+  stroke-width: 3;
+  stroke-linejoin: round;
+  paint-order: stroke;
+}
+
+.clapper { pointer-events: none; transition: translate 0.75s linear; }
+.clapper ellipse { fill: var(--gold); stroke: white; stroke-width: 2; }
+.clapper use { animation: hop 0.125s ease-out 6 alternate; }
+
+@keyframes hop { to { translate: 0 -14px; rotate: 7deg; } }

@@ -1,0 +1,85 @@
+// The map of the valley. Its drawings are in site/public.
+import ../game
+import ../rules/valley { Point, Road, Stop, height, width }
+import ../rules/villagers { Villager }
+import ./sky { Nightfall, Sky }
+
+pub view ValleyMap() {
+  <svg class="map" viewBox="0 0 {width} {height}" role="group" aria-label="The valley">
+    <Sky time={game.today.time}/>
+    <image href="/landscape.svg" width={width} height={height}/>
+    for road in Road.all { <RoadLine road={road}/> }
+    for stop in Stop.all {
+      <ellipse class="clearing" cx={stop.at.x} cy={stop.at.y} rx="17" ry="8"/>
+      <use href="#place-{stop.name}" x={stop.at.x} y={stop.at.y}/>
+    }
+    <Nightfall time={game.today.time}/>
+    for stop in Stop.all { <Signpost stop={stop}/> }
+    for villager in Villager.all { <Figure villager={villager}/> }
+    <Clapper at={game.today.stop.at}/>
+  </svg>
+}
+
+fn middle(road: Road) -> Point {
+  Point((road.from.at.x + road.to.at.x) / 2, (road.from.at.y + road.to.at.y) / 2)
+}
+
+// A gentle S, which passes through the road's middle.
+fn curve(road: Road) -> Text {
+  (from, to, half) = (road.from.at, road.to.at, middle(road))
+  bend_x = (from.x + half.x) / 2 - (to.y - from.y) / 16
+  bend_y = (from.y + half.y) / 2 + (to.x - from.x) / 24
+  "M {from.x} {from.y} Q {bend_x} {bend_y} {half.x} {half.y} T {to.x} {to.y}"
+}
+
+view RoadLine(road: Road) {
+  <g id="road-{road.name}" class="road" class.shut={not game.today.errands.is_open(road)}>
+    <path class="verge" d={curve(road)}/>
+    <path class="surface" d={curve(road)}/>
+    <g transform="translate({middle(road).x} {middle(road).y})">
+      if road.obstacle is not none {
+        <use
+          class="obstacle"
+          class.cleared={game.today.errands.clears(road)}
+          href="#obstacle-{road.name}"
+        />
+      }
+      if game.today.errands.blocking(road) is not none {
+        <g class="no-entry"><circle r="10"/><path d="M -5 0 H 5"/></g>
+      }
+    </g>
+  </g>
+}
+
+view Signpost(stop: Stop) {
+  <g
+    id="stop-{stop.name}"
+    class="stop"
+    class.near={game.today.allows(:walk(stop))}
+    transform="translate({stop.at.x} {stop.at.y})"
+    on.click={game.play(:walk(stop))}
+  >
+    half_width = stop.label.size * 4 + 12
+    <circle cy="-20" r="44" fill="transparent"/>
+    <g class="sign">
+      <rect x={-half_width} y="9" width={2 * half_width} height="22" rx="11"/>
+      <text y="25">{stop.label}</text>
+    </g>
+  </g>
+}
+
+view Figure(villager: Villager) {
+  live at = game.today.errands.position(villager)
+
+  <g id="villager-{villager.name}" class="figure" style.translate="{@at.x}px {@at.y}px">
+    <use href="#person-{villager.name}"/>
+    <text y="14">{villager.label}</text>
+  </g>
+}
+
+view Clapper(at: Point) {
+  <g class="clapper" style.translate="{at.x}px {at.y}px">
+    <ellipse cy="3" rx="19" ry="6"/>
+    <use key={at} href="#clapper" y="3"/>
+  </g>
+}
