@@ -16,3 +16,41 @@
 }
 
 body { background: #171821; }
+h1, h2, h3, p, ul, ol { margin: 0; }
+ul, ol { padding: 0; list-style: none; }
+li { margin: 0; }
+
+.kicker {
+  color: var(--muted-foreground);
+  font-size: 0.74rem;
+  font-weight: 600;
+  letter-spacing: 0.08em;
+  text-transform: uppercase;
+}
+
+.means-dinner { --meaning: #f2c14e; }
+.means-wedding { --meaning: #f7a8c4; }
+.means-flood { --meaning: #7cc6ee; }
+.means-fire { --meaning: #ff8f63; }
+.means-wolf { --meaning: #8fd6b0; }
+.means-storm { --meaning: #bba6f5; }
+.means-funeral { --meaning: #dcdce0; }
+
+.token {
+  display: grid;
+  flex: none;
+  place-items: center;
+  width: 24px;
+  height: 24px;
+  border-radius: 50%;
+  background: var(--meaning);
+  color: var(--ink);
+}
+
+.token svg { width: 14px; height: 14px; }
+
+@keyframes appear { from { opacity: 0; } }
+
+@media (prefers-reduced-motion: reduce) {
+  * { animation: none !important; transition: none !important; }
+}

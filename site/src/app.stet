@@ -1,12 +1,53 @@
+import icons { Icon }
 import extra/zoomable { Zoomable }
+import widgets/toasts
 import ./art/obstacles { Obstacles }
 import ./art/people { People }
 import ./art/places { Places }
+import ./audio/player
+import ./audio/speaker { Speaker, WebAudio }
+import ./game
 import ./views/map { ValleyMap }
+import ./views/news { News }
+import ./views/strike_list { StrikeList }
+import ./words/lines { scene_at }
+import ./words/phrases { clock_time }
+
+with Speaker = WebAudio {}
 
 view Page() {
   <main class="dark">
     <svg class="sr-only" aria-hidden="true"><Places/><People/><Obstacles/></svg>
-    <Zoomable label="Map"><ValleyMap/></Zoomable>
+    <Masthead/>
+    <div class="valley"><Zoomable label="Map"><ValleyMap/></Zoomable></div>
+    <div class="panel"><Here/></div>
+    <toasts.ToastList/>
   </main>
+}
+
+view Masthead() {
+  <header class="masthead">
+    <h1>"A Clapper Without a Bell"</h1>
+    <button
+      class="ghost icon"
+      aria-label="Mute"
+      title="Mute"
+      aria-pressed={player.is_muted}
+      on.click={player.toggle_mute()}
+    >
+      <Icon name={if player.is_muted { icons.volume_x } else { icons.volume_2 }}/>
+    </button>
+  </header>
+}
+
+view Here() {
+  <header class="here">
+    <h2 id="here" tabindex="-1">"The {game.today.stop.label}"</h2>
+    <span class="clock">{clock_time(game.today.time)}</span>
+    <p>{scene_at(game.today.stop)}</p>
+  </header>
+  <StrikeList/>
+  <section class="news" aria-live="polite">
+    if game.today.strikes.last() is some(strike) { <News key={strike.number} strike={strike}/> }
+  </section>
 }

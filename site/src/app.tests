@@ -1,4 +1,6 @@
-import test_tabs { css, open_tab }
+import test_tabs { css, open_tab, wait }
+import ./audio/speaker { Cue }
+import ./helpers { SilentSpeaker, follow }
 
 with test_tabs
 
@@ -6,7 +8,60 @@ test "the clapper hops along an open road, and not along a shut one" {
   tab = open_tab("/")
   expect tab.texts(css(".stop.near")) == ["Inn", "Forge"] and tab.count(css(".road.shut")) == 8
   tab.click(css("#stop-orchard"))
+  expect tab.is_visible("Goose Lane is shut.")
+  tab.click(css("#stop-abbey"))
+  expect tab.is_visible("No road runs straight from here to the Abbey.")
   expect tab.texts(css(".stop.near")) == ["Inn", "Forge"]
   tab.click(css("#stop-inn"))
   expect tab.texts(css(".stop.near")) == ["Ditch", "Forge"]
+}
+
+test "a strike is heard by those it names, and the news tells what they did" {
+  tab = open_tab("/")
+  expect tab.texts(css(".hearers")) == ["Wren and Marta will hear.", "Wren will hear."]
+  expect tab.attribute(css("#earshot-churn"), "r") == "180"
+  follow(tab, ["One stroke on the milk churn"])
+  expect tab.texts(css(".reactions li")) == [
+    "Wren took it for dinner, and left for the inn with eleven geese in single file.",
+    "Marta took it for a funeral, and went from door to door with a ham, asking who it was for.",
+  ]
+  expect tab.count(css(".thought")) == 2 and tab.count(css("#villager-marta .means-funeral")) == 1
+  expect tab.count(css("#road-goose_lane:not(.shut) .cleared")) == 1
+  expect tab.texts(css(".hearers")) == ["Wren will hear.", "Wren will hear."]
+  expect tab.texts(css(".clock")) == ["6:10 am"]
+}
+
+test "an alarm is seen and heard after the strike that set it off" with Speaker = SilentSpeaker {} {
+  tab = open_tab("/")
+  tab.click("Three strokes on the milk churn")
+  expect tab.count(css(".ripple")) == 3 and tab.count(css(".thought")) == 0
+  expect Speaker.play.calls.map(call => call.args.cue)
+    == [Cue { notes: [:e4, :e5], timbre: :tin, strokes: 3 }]
+  wait(3s)
+  expect tab.count(css(".reactions li")) == 2 and tab.count(css(".thought")) == 2
+  expect tab.attribute(css(".sounding"), "transform") == "translate(540 428)"
+  gong = Speaker.play.calls[1].args.cue
+  expect gong.notes == [:c4] and gong.strokes == 3 and gong.pan > 0.0
+  wait(3s)
+  expect tab.texts(css(".reactions li")).last()
+    == "Osk took Marta's gong for a flood, and began an ark, right across the causeway."
+  expect tab.count(css(".ripple")) == 0
+}
+
+test "moving on while a strike plays out loses none of its effects" {
+  tab = open_tab("/")
+  tab.click("Three strokes on the milk churn")
+  tab.click(css("#stop-inn"))
+  expect tab.count(css(".thought")) == 3 and tab.count(css(".reactions li")) == 3
+  wait(2s)
+  expect tab.count(css(".thought")) == 3 and tab.count(css(".ripple")) == 0
+}
+
+test "muting silences what's ringing and what follows" with Speaker = SilentSpeaker {} {
+  tab = open_tab("/")
+  tab.click("Three strokes on the milk churn")
+  follow(tab, ["Mute", "One stroke on the horseshoe"])
+  expect Speaker.hush.calls.size == 1 and Speaker.play.calls.size == 1
+  follow(tab, ["Mute", "One stroke on the horseshoe"])
+  expect Speaker.play.calls.size == 2
 }

@@ -60,20 +60,32 @@ fn Mixer.play(self, cue: Cue) {
   }
 }
 
-// A browser allows sound only after a click or a key press, so the mixer waits for the first cue.
-pub type WebAudio { mixer: Mixer? = none }
+// A phone suspends the sound for a call. If it won't resume yet, the next cue asks again.
+action wake(context: AudioContext) {
+  restart if running
 
-pub fn WebAudio.new() -> WebAudio { WebAudio {} }
+  await context.resume() catch _ {}
+}
+
+// A browser allows sound only after a click or a key press, so the mixer waits for the first cue.
+var mixer: Mixer? = none
+
+fn play_aloud(cue: Cue) {
+  if @mixer is none and window.supports("AudioContext") { @mixer = Mixer(AudioContext()) }
+  current = @mixer else return
+  if current.context.state != :running { wake(current.context) }
+  current.play(cue)
+}
+
+fn replace_mixer() {
+  current = @mixer else return
+  current.output.disconnect()
+  @mixer = Mixer(current.context)
+}
+
+pub data WebAudio {}
 
 pub WebAudio is Speaker {
-  fn play(edit self, cue: Cue) {
-    if @mixer is none and window.supports("AudioContext") { @mixer = Mixer(AudioContext()) }
-    if @mixer is some(mixer) { mixer.play(cue) }
-  }
-
-  fn hush(edit self) {
-    mixer = @mixer else return
-    mixer.output.disconnect()
-    @mixer = Mixer(mixer.context)
-  }
+  fn play(self, cue: Cue) { play_aloud(cue) }
+  fn hush(self) { replace_mixer() }
 }

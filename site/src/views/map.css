@@ -32,3 +32,8 @@ text { text-anchor: middle; fill: var(--ink); }
 .clapper use { animation: hop 0.125s ease-out 6 alternate; }
 
 @keyframes hop { to { translate: 0 -14px; rotate: 7deg; } }
+
+.thought { color: var(--ink); animation: pop 0.4s cubic-bezier(0.3, 1.8, 0.6, 1); }
+.thought path { fill: var(--meaning); stroke: var(--ink); stroke-width: 1.3; }
+
+@keyframes pop { from { scale: 0; } }

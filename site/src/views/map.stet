@@ -1,8 +1,11 @@
-// The map of the valley. Its drawings are in site/public.
+// The map of the valley.
+import icons { Icon }
 import ../game
-import ../rules/valley { Point, Road, Stop, height, width }
-import ../rules/villagers { Villager }
+import ../rules/valley { Point, Road, Stop, height, road_between, width }
+import ../rules/villagers { Meaning, Villager }
+import ./earshot { Earshot }
 import ./sky { Nightfall, Sky }
+import ./symbols { meaning_icon }
 
 pub view ValleyMap() {
   <svg class="map" viewBox="0 0 {width} {height}" role="group" aria-label="The valley">
@@ -14,6 +17,7 @@ pub view ValleyMap() {
       <use href="#place-{stop.name}" x={stop.at.x} y={stop.at.y}/>
     }
     <Nightfall time={game.today.time}/>
+    <Earshot/>
     for stop in Stop.all { <Signpost stop={stop}/> }
     for villager in Villager.all { <Figure villager={villager}/> }
     <Clapper at={game.today.stop.at}/>
@@ -33,18 +37,18 @@ fn curve(road: Road) -> Text {
 }
 
 view RoadLine(road: Road) {
-  <g id="road-{road.name}" class="road" class.shut={not game.today.errands.is_open(road)}>
+  <g id="road-{road.name}" class="road" class.shut={not game.shown_errands.is_open(road)}>
     <path class="verge" d={curve(road)}/>
     <path class="surface" d={curve(road)}/>
     <g transform="translate({middle(road).x} {middle(road).y})">
       if road.obstacle is not none {
         <use
           class="obstacle"
-          class.cleared={game.today.errands.clears(road)}
+          class.cleared={game.shown_errands.clears(road)}
           href="#obstacle-{road.name}"
         />
       }
-      if game.today.errands.blocking(road) is not none {
+      if game.shown_errands.blocking(road) is not none {
         <g class="no-entry"><circle r="10"/><path d="M -5 0 H 5"/></g>
       }
     </g>
@@ -52,10 +56,13 @@ view RoadLine(road: Road) {
 }
 
 view Signpost(stop: Stop) {
+  live is_near =
+    road_between(game.today.stop, stop) is some(road) and game.shown_errands.is_open(road)
+
   <g
     id="stop-{stop.name}"
     class="stop"
-    class.near={game.today.allows(:walk(stop))}
+    class.near={@is_near and not game.today.is_over}
     transform="translate({stop.at.x} {stop.at.y})"
     on.click={game.play(:walk(stop))}
   >
@@ -69,11 +76,21 @@ view Signpost(stop: Stop) {
 }
 
 view Figure(villager: Villager) {
-  live at = game.today.errands.position(villager)
+  live at = game.shown_errands.position(villager)
 
   <g id="villager-{villager.name}" class="figure" style.translate="{@at.x}px {@at.y}px">
     <use href="#person-{villager.name}"/>
     <text y="14">{villager.label}</text>
+    if game.shown_errands.of(villager) is some(errand) {
+      <Thought key={errand} meaning={errand.signal.meaning}/>
+    }
+  </g>
+}
+
+view Thought(meaning: Meaning) {
+  <g class="thought means-{meaning.name}">
+    <path d="M 7 -32 l 2 -9 a 13 13 0 1 1 6 5 z"/>
+    <Icon name={meaning_icon(meaning)} x="12" y="-56" width="16" height="16"/>
   </g>
 }
 

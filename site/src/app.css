@@ -1,0 +1,41 @@
+/* The map is as large as it can be while the chord still fits below it. */
+main {
+  --map-width: max(620px, calc((100dvh - 222px) * 1000 / 680));
+  display: grid;
+  grid-template:
+    "valley masthead" 36px
+    "valley panel" auto
+    "chord panel" 1fr
+    / minmax(0, var(--map-width)) minmax(385px, 440px);
+  justify-content: center;
+  gap: 8px 12px;
+  min-height: 100dvh;
+  padding: 12px;
+}
+
+.valley { grid-area: valley; align-self: start; overflow: hidden; border-radius: 14px; }
+.masthead { grid-area: masthead; display: flex; align-items: center; }
+h1 { margin: 0 auto 0 4px; color: var(--gold); font-size: 1.4rem; font-style: italic; font-weight: 500; }
+
+.panel {
+  grid-area: panel;
+  display: flex;
+  flex-direction: column;
+  gap: 12px;
+  padding: 12px 14px;
+  border-radius: 14px;
+  background: var(--panel);
+  overflow-y: auto;
+  contain: size;
+  scrollbar-width: thin;
+}
+
+.here { display: flex; flex-wrap: wrap; align-items: baseline; justify-content: space-between; }
+.here h2 { font-size: 1.45rem; outline: none; }
+.here p { width: 100%; color: var(--muted-foreground); font-size: 0.92rem; font-style: italic; }
+
+@media (max-width: 999px) {
+  main { grid-template: "masthead" "valley" "panel" "chord" / minmax(0, 760px); align-content: start; padding: 8px; }
+  h1 { font-size: 1.2rem; }
+  .panel { contain: none; }
+}

@@ -1,0 +1,33 @@
+// Chooses what the player hears.
+import ../rules/strikes { Strike, Wave }
+import ../rules/valley { width }
+import ../rules/villagers { alarm_raised_by }
+import ./speaker { Cue, Speaker }
+
+pub var is_muted = false
+
+pub fn toggle_mute() {
+  @is_muted = not @is_muted
+  if @is_muted { Speaker.hush() }
+}
+
+fn play(cue: Cue) {
+  if not @is_muted { Speaker.play(cue) }
+}
+
+// An alarm is fainter than the strike, and comes from its own side of the valley.
+pub fn play_wave(strike: Strike, wave: Wave) {
+  call = wave.sound.call
+  if wave.cause is some(cause) and alarm_raised_by(cause.signal) is some(alarm) {
+    pan = (3.0 * F64(wave.sound.from.x - strike.thing.stop.at.x) / width).clamp(-0.8, 0.8)
+    play(Cue {
+      notes: [call.pitch],
+      timbre: alarm.timbre,
+      strokes: call.strokes,
+      volume: 0.45,
+      pan,
+    })
+  } else {
+    play(Cue { notes: strike.notes, timbre: strike.thing.timbre, strokes: call.strokes })
+  }
+}

@@ -1,0 +1,47 @@
+// The things that can be struck at this stop.
+import icons { Icon }
+import ../game
+import ../rules/sounds { max_strokes }
+import ../rules/things { Thing, things_at }
+import ../words/phrases { capitalized, listed, strokes_in_words }
+import ./symbols { thing_icon }
+
+// The thing that has the pointer or the focus, whose earshot the map picks out.
+pub var considered: Thing? = none
+
+pub view StrikeList() {
+  <ul class="things" aria-label="Things to strike">
+    for thing in things_at(game.today.stop) { <ThingCard thing={thing}/> }
+  </ul>
+}
+
+view ThingCard(thing: Thing) {
+  live hearers = game.today.errands.within_earshot(thing.sound(game.today.tuning, 1))
+  live names = listed(@hearers.map(villager => Text(villager.label)))
+
+  <li
+    on.pointerenter={@considered = thing}
+    on.pointerleave={@considered = none}
+    on.focusin={@considered = thing}
+    on.focusout={@considered = none}
+  >
+    <span class="picture"><Icon name={thing_icon(thing)}/></span>
+    <header>
+      <h3>{capitalized(thing.label)}</h3>
+    </header>
+    <p class="hearers">
+      if @hearers.is_empty() { "Nobody is within earshot." } else { "{@names} will hear." }
+    </p>
+    <div class="strokes">
+      <span>"Strike"</span>
+      for strokes in 1..=max_strokes {
+        <button
+          aria-label="{capitalized(strokes_in_words(strokes))} on the {thing.label}"
+          on.click={game.play(:strike(thing, strokes))}
+        >
+          "{strokes}×"
+        </button>
+      }
+    </div>
+  </li>
+}

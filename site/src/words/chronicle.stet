@@ -1,0 +1,32 @@
+// Tells what came of a strike.
+import ../rules/notes { Chord }
+import ../rules/strikes { Disturbance, Strike }
+import ../rules/villagers { Signal, alarm_raised_by }
+import ./lines { deed }
+import ./phrases { capitalized, listed, strokes_in_words }
+
+pub fn headline(strike: Strike) -> Text {
+  capitalized("{strokes_in_words(strike.strokes)} on the {strike.thing.label}")
+}
+
+pub fn clue(strike: Strike, memory: Chord) -> Text {
+  if strike.notes == memory.notes() { return "Every note is yours. This is the chord." }
+  shared = strike.notes.filter(note => memory.notes().has(note))
+  if shared.is_empty() { return "Nothing in you answers." }
+  "Something in you hums along with {listed(shared.map(note => Text(note.label)))}."
+}
+
+fn whose_alarm(signal: Signal) -> Text {
+  alarm = alarm_raised_by(signal) else panic("only an alarm can cause a wave")
+  "{signal.who.label}'s {alarm.name}"
+}
+
+pub fn account(strike: Strike, disturbance: Disturbance) -> Text {
+  (wave, signal) = (strike.waves[disturbance.wave], disturbance.signal)
+  sound = if wave.cause is some(cause) { whose_alarm(cause.signal) } else { "it" }
+  if wave.before.is_running(signal) {
+    return "{signal.who.label} heard {sound}, and was surer than ever of {signal.meaning.label}."
+  }
+
+  "{signal.who.label} took {sound} for {signal.meaning.label}, and {deed(signal)}."
+}
