@@ -9,6 +9,7 @@ import ./audio/speaker { Speaker, WebAudio }
 import ./game
 import ./views/map { ValleyMap }
 import ./views/news { News }
+import ./views/road_list { RoadList }
 import ./views/strike_list { StrikeList }
 import ./words/lines { scene_at }
 import ./words/phrases { clock_time }
@@ -47,6 +48,7 @@ view Here() {
     <p>{scene_at(game.today.stop)}</p>
   </header>
   <StrikeList/>
+  <RoadList/>
   <section class="news" aria-live="polite">
     if game.today.strikes.last() is some(strike) { <News key={strike.number} strike={strike}/> }
   </section>

@@ -65,3 +65,23 @@ test "muting silences what's ringing and what follows" with Speaker = SilentSpea
   follow(tab, ["Mute", "One stroke on the horseshoe"])
   expect Speaker.play.calls.size == 2
 }
+
+test "the roads say why they're shut, and how long they'll stay open" {
+  tab = open_tab("/")
+  expect tab.is_disabled("Hop to the Orchard")
+  follow(tab, ["Four strokes on the milk churn"])
+  expect tab.texts(css(".roads p")) == [
+    "The cart track is open.",
+    "Wren is blocking Cinder Lane, on account of a flood.",
+    "Goose Lane is open until 7:10 am.",
+  ]
+  expect tab.is_disabled("Hop to the Forge") and tab.count(css("#road-cinder_lane .no-entry")) == 1
+
+  follow(tab, ["Hop to the Orchard"])
+  expect tab.is_focused(css("#here"))
+  follow(tab, ["Lie still for an hour"])
+  expect tab.texts(css("#here, .clock")) == ["The Orchard", "7:20 am"]
+  expect tab.texts(css(".roads p"))[0]
+    == "Geese hold the lane. They follow Wren anywhere, even to dinner."
+  expect tab.is_disabled("Hop to the Ditch") and tab.count(css(".thought, .no-entry")) == 0
+}

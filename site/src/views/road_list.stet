@@ -1,0 +1,59 @@
+// The roads from this stop, and why any of them is shut.
+import icons { Icon }
+import ../game
+import ../rules/errands { Errands }
+import ../rules/valley { Road, Stop }
+import ../words/lines { hint_for }
+import ../words/phrases { capitalized, clock_time }
+
+fn condition(road: Road, errands: Errands) -> Text {
+  until = errands.next_change(road).map(time => " until {clock_time(time)}") else ""
+  if not errands.clears(road) and road.obstacle is some(obstacle) {
+    return "{obstacle} {hint_for(road)}"
+  }
+
+  if errands.blocking(road) is some(signal) {
+    return "{signal.who.label} is blocking {road.label}, on account of {signal.meaning.label}."
+  }
+
+  "{capitalized(road.label)} is open{until}."
+}
+
+pub view RoadList() {
+  <section>
+    <header>
+      <h3 class="kicker">"Hop on to"</h3>
+      <button
+        class="ghost small"
+        title="Everyone goes back to their post"
+        on.click={game.play(:rest)}
+      >
+        <Icon name={icons.hourglass}/>"Lie still for an hour"
+      </button>
+    </header>
+    <ul class="roads">
+      for road in Road.all {
+        if road.other_end(game.today.stop) is some(stop) {
+          <Way key={stop} road={road} stop={stop}/>
+        }
+      }
+    </ul>
+  </section>
+}
+
+view Way(road: Road, stop: Stop) {
+  live is_open = game.shown_errands.is_open(road)
+
+  fn hop() {
+    game.play(:walk(stop))
+    Window.focus("here")
+  }
+
+  <li>
+    <button aria-label="Hop to the {stop.label}" disabled={not @is_open} on.click={hop()}>
+      <Icon name={if @is_open { icons.arrow_right } else { icons.lock }}/>
+      {stop.label}
+    </button>
+    <p>{condition(road, game.shown_errands)}</p>
+  </li>
+}
