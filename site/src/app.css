@@ -14,6 +14,10 @@ main {
 }
 
 .valley { grid-area: valley; align-self: start; overflow: hidden; border-radius: 14px; }
+
+/* The zoom buttons go in the sky, where they hide nothing. */
+.valley :global(div:has(> button)) { inset: 6px 6px auto auto; scale: 0.8; transform-origin: top right; }
+
 .masthead { grid-area: masthead; display: flex; align-items: center; }
 h1 { margin: 0 auto 0 4px; color: var(--gold); font-size: 1.4rem; font-style: italic; font-weight: 500; }
 

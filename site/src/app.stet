@@ -7,6 +7,7 @@ import ./art/places { Places }
 import ./audio/player
 import ./audio/speaker { Speaker, WebAudio }
 import ./game
+import ./views/chord_board { ChordBoard }
 import ./views/map { ValleyMap }
 import ./views/news { News }
 import ./views/road_list { RoadList }
@@ -22,6 +23,7 @@ view Page() {
     <Masthead/>
     <div class="valley"><Zoomable label="Map"><ValleyMap/></Zoomable></div>
     <div class="panel"><Here/></div>
+    <ChordBoard/>
     <toasts.ToastList/>
   </main>
 }

@@ -85,3 +85,15 @@ test "the roads say why they're shut, and how long they'll stay open" {
     == "Geese hold the lane. They follow Wren anywhere, even to dinner."
   expect tab.is_disabled("Hop to the Ditch") and tab.count(css(".thought, .no-entry")) == 0
 }
+
+test "the village's clues narrow five bells down to three" {
+  tab = open_tab("/")
+  expect tab.is_visible("5 bells could be yours.") and tab.count(css(".memory .is-unknown")) == 12
+  follow(tab, [
+    "One stroke on the milk churn",
+    "One stroke on the horseshoe",
+    "Hop to the Forge",
+    "One stroke on the water barrel",
+  ])
+  expect tab.is_visible("3 bells could be yours.") and tab.count(css(".ruled-out")) == 2
+}

@@ -2,11 +2,13 @@
 import widgets/toasts
 import ./playback
 import ./rules/casting { cast_bells }
+import ./rules/clues { Clues }
 import ./rules/day { Day, Move }
 import ./rules/valley { Stop, road_between }
 import ./words/phrases { capitalized }
 
 pub var today = Day(cast_bells(Random.below(1_000_000)))
+pub live clues = Clues(@today)
 
 // These lag behind the day's own errands while a strike is playing out.
 pub live shown_errands = playback.errands else @today.errands

@@ -1,4 +1,5 @@
 // Chooses what the player hears.
+import ../rules/notes { Chord }
 import ../rules/strikes { Strike, Wave }
 import ../rules/valley { width }
 import ../rules/villagers { alarm_raised_by }
@@ -13,6 +14,12 @@ pub fn toggle_mute() {
 
 fn play(cue: Cue) {
   if not @is_muted { Speaker.play(cue) }
+}
+
+// A chord is heard by itself, so that two can be compared by ear.
+pub fn play_chord(chord: Chord) {
+  Speaker.hush()
+  play(Cue { notes: chord.notes(), timbre: :bronze, volume: 0.6 })
 }
 
 // An alarm is fainter than the strike, and comes from its own side of the valley.

@@ -77,9 +77,18 @@ fn play_aloud(cue: Cue) {
   current.play(cue)
 }
 
+// To stop short would make a click.
+action fade_out(retired: Mixer) {
+  overlap if running
+
+  retired.output.gain.set_target_at_time(0, retired.context.current_time, 0.02)
+  await sleep(300ms)
+  retired.output.disconnect()
+}
+
 fn replace_mixer() {
   current = @mixer else return
-  current.output.disconnect()
+  fade_out(current)
   @mixer = Mixer(current.context)
 }
 

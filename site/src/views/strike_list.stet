@@ -4,6 +4,7 @@ import ../game
 import ../rules/sounds { max_strokes }
 import ../rules/things { Thing, things_at }
 import ../words/phrases { capitalized, listed, strokes_in_words }
+import ./chord_board { NoteChip }
 import ./symbols { thing_icon }
 
 // The thing that has the pointer or the focus, whose earshot the map picks out.
@@ -28,6 +29,7 @@ view ThingCard(thing: Thing) {
     <span class="picture"><Icon name={thing_icon(thing)}/></span>
     <header>
       <h3>{capitalized(thing.label)}</h3>
+      for note in thing.notes(game.today.tuning) { <NoteChip note={note}/> }
     </header>
     <p class="hearers">
       if @hearers.is_empty() { "Nobody is within earshot." } else { "{@names} will hear." }
