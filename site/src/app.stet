@@ -1,5 +1,6 @@
 import icons { Icon }
 import extra/zoomable { Zoomable }
+import widgets/dialog
 import widgets/toasts
 import ./art/obstacles { Obstacles }
 import ./art/people { People }
@@ -24,6 +25,7 @@ view Page() {
     <div class="valley"><Zoomable label="Map"><ValleyMap/></Zoomable></div>
     <div class="panel"><Here/></div>
     <ChordBoard/>
+    <dialog.ConfirmDialog/>
     <toasts.ToastList/>
   </main>
 }
@@ -39,6 +41,9 @@ view Masthead() {
       on.click={player.toggle_mute()}
     >
       <Icon name={if player.is_muted { icons.volume_x } else { icons.volume_2 }}/>
+    </button>
+    <button class="ghost icon" aria-label="New day" title="New day" on.click={game.start_new_day()}>
+      <Icon name={icons.rotate_ccw}/>
     </button>
   </header>
 }

@@ -1,6 +1,6 @@
-import test_tabs { css, open_tab, wait }
+import test_tabs { css, open_blank_tab, open_tab, wait }
 import ./audio/speaker { Cue }
-import ./helpers { SilentSpeaker, follow }
+import ./helpers { SilentSpeaker, follow, open_known_game }
 
 with test_tabs
 
@@ -96,4 +96,60 @@ test "the village's clues narrow five bells down to three" {
     "One stroke on the water barrel",
   ])
   expect tab.is_visible("3 bells could be yours.") and tab.count(css(".ruled-out")) == 2
+}
+
+test "each clue is marked on the chord, until one bell is left" {
+  tab = open_known_game()
+  expect tab.texts(css("#bell-tower .note")) == ["G5", "A4", "D4", "C4"]
+  follow(tab, ["One stroke on the milk churn"])
+  expect tab.is_visible("Something in you hums along with E5.")
+  expect tab.texts(css(".memory .is-yours")) == ["E5"]
+  expect tab.texts(css(".memory .is-not_yours")) == ["G5", "A5", "E4"]
+  expect tab.texts(css(".ruled-out button")) == ["Hermitage", "Tower"]
+  follow(tab, [
+    "Hop to the Orchard",
+    "One stroke on the cider vat",
+    "One stroke on the watering can",
+  ])
+  expect tab.is_visible("Nothing in you answers.") and tab.is_visible("Nobody heard it.")
+  expect tab.is_visible("Only the chapel bell can be yours.")
+}
+
+test "a reload keeps the day, even in the middle of a strike" {
+  tab = open_tab("/")
+  bells = tab.texts(css(".bells .note"))
+  tab.click("Three strokes on the milk churn")
+  tab.reload()
+  expect tab.texts(css(".bells .note")) == bells
+  expect tab.count(css(".thought")) == 3 and tab.texts(css(".clock")) == ["6:10 am"]
+}
+
+test "two tabs play the same day" {
+  (first, second) = (open_tab("/"), open_tab("/"))
+  first.click("Three strokes on the milk churn")
+  second.click("Hop to the Orchard")
+  expect first.texts(css("#here, .clock")) == ["The Orchard", "6:20 am"]
+  expect first.count(css(".thought")) == 3
+  expect first.texts(css(".bells .note")) == second.texts(css(".bells .note"))
+}
+
+test "the game can be played if its save is damaged, or there's no room to save" {
+  tab = open_blank_tab()
+  tab.store(:local, "clapper", "not a game")
+  tab.visit("/")
+  tab.set_storage_full(each(false, true))
+  follow(tab, ["One stroke on the horseshoe", "Hop to the Orchard"])
+  expect tab.texts(css("#here, .clock")) == ["The Orchard", "6:20 am"]
+}
+
+test "a day in progress is only given up after asking" {
+  tab = open_known_game()
+  follow(tab, ["One stroke on the horseshoe", "New day", "Cancel"])
+  expect tab.texts(css(".clock")) == ["6:10 am"]
+  tab.click("Five strokes on the horseshoe")
+  tab.click("New day")
+  tab.click("Start again")
+  wait(3s)
+  expect tab.texts(css(".clock")) == ["6:00 am"]
+    and tab.count(css(".thought, .ripple, .is-yours")) == 0
 }

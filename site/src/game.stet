@@ -1,13 +1,26 @@
-// The game that's being played.
+// The game that's being played, which the browser keeps.
+import json { Json }
+import storage
+import widgets/dialog
 import widgets/toasts
 import ./playback
 import ./rules/casting { cast_bells }
 import ./rules/clues { Clues }
-import ./rules/day { Day, Move }
+import ./rules/day { Move, play_all }
 import ./rules/valley { Stop, road_between }
 import ./words/phrases { capitalized }
 
-pub var today = Day(cast_bells(Random.below(1_000_000)))
+// The day is worked out afresh from these, so a saved game can't hold what the rules forbid.
+data SavedGame { seed: Int, moves: List<Move> = [] }
+SavedGame is Json
+
+fn new_game() -> SavedGame { SavedGame { seed: Random.below(1_000_000_000) } }
+
+var first_game = new_game()
+
+live saved = storage.slot("clapper", @first_game, on.outside_change: playback.skip())
+
+pub live today = play_all(cast_bells(@saved.value.seed), @saved.value.moves)
 pub live clues = Clues(@today)
 
 // These lag behind the day's own errands while a strike is playing out.
@@ -20,7 +33,7 @@ pub fn play(move: Move) {
     return
   }
 
-  @today.play(move)
+  @saved.change(it => it.moves.push(move))
   if move is :strike(_, _) and @today.strikes.last() is some(strike) { playback.show([strike]) }
 }
 
@@ -31,4 +44,18 @@ fn explain_refusal(to: Stop) {
   } else {
     toasts.show("No road runs straight from here to the {to.label}.", duration: 3s)
   }
+}
+
+pub action start_new_day() {
+  skip if running
+
+  if not @today.is_over and not @today.strikes.is_empty() {
+    detail = "You'll wake in the ditch with a different chord, and today will be forgotten."
+    if not await dialog.confirm("Give up on this day?", detail: detail, accept: "Start again") {
+      return
+    }
+  }
+
+  playback.skip()
+  @saved.set(new_game())
 }

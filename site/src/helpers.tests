@@ -1,5 +1,5 @@
 // What the page tests share.
-import test_tabs { BrowserTab, wait }
+import test_tabs { BrowserTab, open_blank_tab, wait }
 import ./audio/speaker { Cue, Speaker }
 
 pub data SilentSpeaker {}
@@ -15,4 +15,13 @@ pub fn follow(tab: BrowserTab, buttons: [Str]) {
     tab.click(button)
     wait(20s)
   }
+}
+
+// In this game the chord is C4 D4 D5 E5, and home is the chapel. The other bells are:
+// school C4 D4 C5 E5, hermitage A3 D4 C5 A5, tower C4 D4 A4 G5, and abbey G3 G4 D5 E5.
+pub fn open_known_game() -> BrowserTab {
+  tab = open_blank_tab()
+  tab.store(:local, "clapper", `{"seed": 1}`)
+  tab.visit("/")
+  tab
 }

@@ -1,4 +1,5 @@
 // One game: where the clapper is, what it has struck, and the moves that it can make.
+import json { Json }
 import ./bells { Tuning }
 import ./errands { Errands }
 import ./sounds { Strokes }
@@ -12,6 +13,7 @@ pub const move_length = 10
 pub const errand_length = 60
 
 pub type Move = walk(to: Stop) | strike(thing: Thing, strokes: Strokes) | rest | stay_for_good
+pub Move is Json
 
 pub type Day {
   pub readonly tuning: Tuning,
