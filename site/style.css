@@ -15,7 +15,8 @@
   --raised: #2e3140;
 }
 
-body { background: #171821; }
+main { background: #171821; }
+dialog { background: var(--panel); }
 h1, h2, h3, p, ul, ol { margin: 0; }
 ul, ol { padding: 0; list-style: none; }
 li { margin: 0; }

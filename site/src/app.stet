@@ -13,6 +13,7 @@ import ./views/map { ValleyMap }
 import ./views/news { News }
 import ./views/road_list { RoadList }
 import ./views/strike_list { StrikeList }
+import ./views/villager_card { VillagerCard }
 import ./words/lines { scene_at }
 import ./words/phrases { clock_time }
 
@@ -25,6 +26,7 @@ view Page() {
     <div class="valley"><Zoomable label="Map"><ValleyMap/></Zoomable></div>
     <div class="panel"><Here/></div>
     <ChordBoard/>
+    <VillagerCard/>
     <dialog.ConfirmDialog/>
     <toasts.ToastList/>
   </main>

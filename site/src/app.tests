@@ -1,4 +1,4 @@
-import test_tabs { css, open_blank_tab, open_tab, wait }
+import test_tabs { css, in_row, open_blank_tab, open_tab, wait }
 import ./audio/speaker { Cue }
 import ./helpers { SilentSpeaker, follow, open_known_game }
 
@@ -152,4 +152,40 @@ test "a day in progress is only given up after asking" {
   wait(3s)
   expect tab.texts(css(".clock")) == ["6:00 am"]
     and tab.count(css(".thought, .ripple, .is-yours")) == 0
+}
+
+test "a villager's card says what they'd make of each sound" {
+  tab = open_tab("/")
+  tab.click(in_row("Horseshoe", "Wren"))
+  expect tab.texts(css(".signals p")) == [
+    "Two strokes of A4 for dinner. Opens Goose Lane",
+    "Four strokes of C4 for a flood. Opens Goose Lane and blocks Cinder Lane",
+    "Five strokes of G5 for a wolf. Passes it on by whistle",
+  ]
+  expect tab.texts(css(".to-hand")) == ["E4", "E5"] and tab.count(css(".exact")) == 3
+  expect tab.name_of(css("#pitch-e4 > :nth-child(2)")) == "Four strokes of E4: a flood"
+  expect tab.count(css("#pitch-e5 .means-wolf")) == 2
+    and tab.count(css("#pitch-e5 .means-dinner")) == 3
+
+  follow(tab, ["Close", "Four strokes on the milk churn"])
+  tab.press_in("Marta the cook", "enter")
+  expect tab.texts(css(".belief, .reach")) == [
+    "Is busy with a wedding until 7:10 am.",
+    "The milk churn rings at E4, and would reach Marta.",
+    "The horseshoe rings at E5, but wouldn't reach Marta.",
+  ]
+}
+
+test "remembering, listening and imagining disturb nobody" with Speaker = SilentSpeaker {} {
+  tab = open_known_game()
+  follow(tab, [
+    "Remember it",
+    "Listen to the wind in the abbey bell",
+    "Tam the shepherd",
+    "Imagine the signal for a wolf",
+  ])
+  expect Speaker.play.calls.map(call => (call.args.cue.notes, Int(call.args.cue.strokes)))
+    == [([:c4, :d4, :d5, :e5], 1), ([:g3, :g4, :d5, :e5], 1), ([:d5], 4)]
+  tab.press("escape")
+  expect tab.count(css(".thought")) == 0 and tab.texts(css(".clock")) == ["6:00 am"]
 }

@@ -1,5 +1,6 @@
 // Chooses what the player hears.
 import ../rules/notes { Chord }
+import ../rules/sounds { Call }
 import ../rules/strikes { Strike, Wave }
 import ../rules/valley { width }
 import ../rules/villagers { alarm_raised_by }
@@ -20,6 +21,11 @@ fn play(cue: Cue) {
 pub fn play_chord(chord: Chord) {
   Speaker.hush()
   play(Cue { notes: chord.notes(), timbre: :bronze, volume: 0.6 })
+}
+
+pub fn play_call(call: Call) {
+  Speaker.hush()
+  play(Cue { notes: [call.pitch], timbre: :iron, strokes: call.strokes, volume: 0.5 })
 }
 
 // An alarm is fainter than the strike, and comes from its own side of the valley.

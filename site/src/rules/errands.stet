@@ -17,7 +17,7 @@ pub fn Errands.position(self, villager: Villager) -> Point {
 pub fn Errands.is_running(self, signal: Signal) -> Bool { @of(signal.who)?.signal == signal }
 
 // Nobody is startled by their own alarm.
-fn Errands.notices(self, villager: Villager, sound: Sound) -> Bool {
+pub fn Errands.notices(self, villager: Villager, sound: Sound) -> Bool {
   sound.reaches(@position(villager)) and sound.maker != villager
 }
 

@@ -17,7 +17,10 @@ text { text-anchor: middle; fill: var(--ink); }
 .near rect { fill: var(--gold); opacity: 1; stroke: var(--ink); stroke-width: 1.5; }
 .near:hover rect { fill: white; }
 
-.figure { transition: translate 1.1s ease-in-out; }
+.figure { cursor: pointer; outline: none; transition: translate 1.1s ease-in-out; }
+.halo { fill: transparent; transition: fill 0.2s; }
+.figure:hover .halo { fill: #ffffff80; }
+.figure:focus-visible .halo { fill: #ffffff80; stroke: var(--ink); stroke-width: 2; }
 .figure text {
   font-size: 13px;
   font-style: italic;

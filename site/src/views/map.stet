@@ -6,6 +6,7 @@ import ../rules/villagers { Meaning, Villager }
 import ./earshot { Earshot }
 import ./sky { Nightfall, Sky }
 import ./symbols { meaning_icon }
+import ./villager_card
 
 pub view ValleyMap() {
   <svg class="map" viewBox="0 0 {width} {height}" role="group" aria-label="The valley">
@@ -78,7 +79,18 @@ view Signpost(stop: Stop) {
 view Figure(villager: Villager) {
   live at = game.shown_errands.position(villager)
 
-  <g id="villager-{villager.name}" class="figure" style.translate="{@at.x}px {@at.y}px">
+  <g
+    id="villager-{villager.name}"
+    class="figure"
+    style.translate="{@at.x}px {@at.y}px"
+    role="button"
+    tabindex="0"
+    aria-label="{villager.label} the {villager.trade}"
+    on.click={villager_card.open(villager)}
+    on.keydown.enter.prevent={villager_card.open(villager)}
+    on.keydown.space.prevent={villager_card.open(villager)}
+  >
+    <circle class="halo" cy="-14" r="26"/>
     <use href="#person-{villager.name}"/>
     <text y="14">{villager.label}</text>
     if game.shown_errands.of(villager) is some(errand) {

@@ -1,10 +1,9 @@
 // What came of the latest strike.
-import icons { Icon }
 import ../game
 import ../playback
 import ../rules/strikes { Strike }
 import ../words/chronicle { account, clue, headline }
-import ./symbols { meaning_icon }
+import ./symbols { Token }
 
 pub view News(strike: Strike) {
   <h3 class="kicker">"Strike {strike.number} · {headline(strike)}"</h3>
@@ -13,9 +12,7 @@ pub view News(strike: Strike) {
   <ul class="reactions">
     for i, disturbance in strike.disturbances() if playback.has_shown(disturbance) key i {
       <li>
-        <span class="token means-{disturbance.signal.meaning.name}">
-          <Icon name={meaning_icon(disturbance.signal.meaning)}/>
-        </span>
+        <Token meaning={disturbance.signal.meaning}/>
         <span>{account(strike, disturbance)}</span>
       </li>
     }

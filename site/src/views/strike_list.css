@@ -14,6 +14,7 @@ li {
 header { display: flex; align-items: center; gap: 4px; }
 h3 { margin-right: auto; font-size: 1.05rem; line-height: 1.2; }
 .hearers { color: var(--muted-foreground); font-size: 0.875rem; line-height: 1.3; }
+.hearers button { color: var(--cream); text-decoration: underline dotted; }
 
 .strokes {
   display: grid;

@@ -3,9 +3,10 @@ import icons { Icon }
 import ../game
 import ../rules/sounds { max_strokes }
 import ../rules/things { Thing, things_at }
-import ../words/phrases { capitalized, listed, strokes_in_words }
+import ../words/phrases { capitalized, joiner, strokes_in_words }
 import ./chord_board { NoteChip }
 import ./symbols { thing_icon }
+import ./villager_card
 
 // The thing that has the pointer or the focus, whose earshot the map picks out.
 pub var considered: Thing? = none
@@ -18,7 +19,6 @@ pub view StrikeList() {
 
 view ThingCard(thing: Thing) {
   live hearers = game.today.errands.within_earshot(thing.sound(game.today.tuning, 1))
-  live names = listed(@hearers.map(villager => Text(villager.label)))
 
   <li
     on.pointerenter={@considered = thing}
@@ -32,7 +32,11 @@ view ThingCard(thing: Thing) {
       for note in thing.notes(game.today.tuning) { <NoteChip note={note}/> }
     </header>
     <p class="hearers">
-      if @hearers.is_empty() { "Nobody is within earshot." } else { "{@names} will hear." }
+      for i, villager in @hearers key villager {
+        {joiner(i, @hearers.size)}
+        <button class="link" on.click={villager_card.open(villager)}>{villager.label}</button>
+      }
+      if @hearers.is_empty() { "Nobody is within earshot." } else { " will hear." }
     </p>
     <div class="strokes">
       <span>"Strike"</span>

@@ -1,5 +1,5 @@
-// The small pictures that stand for things, meanings and people.
-import icons { Drawing }
+// The small pictures that stand for things and meanings.
+import icons { Drawing, Icon }
 import ../rules/things { Thing }
 import ../rules/villagers { Meaning }
 
@@ -30,4 +30,8 @@ pub table thing_icon(thing: Thing) -> Drawing {
   :helmet                   => icons.hard_hat
   :anchor                   => icons.anchor
   :school_bell or :hermitage_bell or :tower_bell or :abbey_bell or :chapel_bell => icons.bell
+}
+
+pub view Token(meaning: Meaning) {
+  <span class="token means-{meaning.name}"><Icon name={meaning_icon(meaning)}/></span>
 }

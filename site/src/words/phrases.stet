@@ -6,9 +6,13 @@ pub fn capitalized(text: Str) -> Text {
   first.upper_ascii() + text[first.size..]
 }
 
+// What goes before an item in a list such as "a, b and c".
+pub fn joiner(index: Int, count: Int) -> Text {
+  if index == 0 { "" } else if index == count - 1 { " and " } else { ", " }
+}
+
 pub fn listed(items: [Text]) -> Text {
-  if items.size < 2 { return items.join("") }
-  items[..items.size - 1].join(", ") + " and " + items[items.size - 1]
+  List.filled_by(items.size, i => joiner(i, items.size) + items[i]).join("")
 }
 
 expect listed([]) == "" and listed(["a"]) == "a" and listed(["a", "b", "c"]) == "a, b and c"
