@@ -9,6 +9,7 @@ import ./audio/player
 import ./audio/speaker { Speaker, WebAudio }
 import ./game
 import ./views/chord_board { ChordBoard }
+import ./views/homecoming { Homecoming, Invitation }
 import ./views/map { ValleyMap }
 import ./views/news { News }
 import ./views/road_list { RoadList }
@@ -24,7 +25,9 @@ view Page() {
     <svg class="sr-only" aria-hidden="true"><Places/><People/><Obstacles/></svg>
     <Masthead/>
     <div class="valley"><Zoomable label="Map"><ValleyMap/></Zoomable></div>
-    <div class="panel"><Here/></div>
+    <div class="panel">
+      if game.today.is_over { <Homecoming/> } else { <Here/> }
+    </div>
     <ChordBoard/>
     <VillagerCard/>
     <dialog.ConfirmDialog/>
@@ -57,6 +60,7 @@ view Here() {
     <p>{scene_at(game.today.stop)}</p>
   </header>
   <StrikeList/>
+  if game.today.allows(:stay_for_good) { <Invitation/> }
   <RoadList/>
   <section class="news" aria-live="polite">
     if game.today.strikes.last() is some(strike) { <News key={strike.number} strike={strike}/> }

@@ -23,7 +23,8 @@ live saved = storage.slot("clapper", @first_game, on.outside_change: playback.sk
 pub live today = play_all(cast_bells(@saved.value.seed), @saved.value.moves)
 pub live clues = Clues(@today)
 
-// These lag behind the day's own errands while a strike is playing out.
+// These differ from the day's own while a strike is being played out.
+pub live shown_stop = playback.progress?.strike.thing.stop else @today.stop
 pub live shown_errands = playback.errands else @today.errands
 
 pub fn play(move: Move) {

@@ -16,3 +16,5 @@ circle { pointer-events: none; }
   from { scale: 0; opacity: 1; }
   75% { opacity: 0.7; }
 }
+
+.peal { fill: #ffd97a30; stroke: #ffd97a; stroke-width: 16; opacity: 0; animation: spread 5s ease-out; }

@@ -4,12 +4,15 @@ import ../game
 import ../playback
 import ../rules/sounds { Sound }
 import ../rules/things { things_at }
+import ../rules/valley { Point, width }
 import ./strike_list
 
 pub view Earshot() {
   if playback.wave is some(wave) {
     <Ripples key={(playback.progress?.strike.number, playback.progress?.wave)} sound={wave.sound}/>
-  } else if not game.today.is_over {
+  } else if game.today.is_over {
+    <Peal from={game.today.stop.at}/>
+  } else {
     for thing in things_at(game.today.stop) {
       <circle
         id="earshot-{thing.name}"
@@ -21,6 +24,14 @@ pub view Earshot() {
       />
     }
   }
+}
+
+view Peal(from: Point) {
+  <g transform="translate({from.x} {from.y})">
+    for ring in 0..4 {
+      <circle class="peal" r={width} style.animation-delay="{ring * 800}ms"/>
+    }
+  </g>
 }
 
 view Ripples(sound: Sound) {

@@ -21,7 +21,7 @@ pub view ValleyMap() {
     <Earshot/>
     for stop in Stop.all { <Signpost stop={stop}/> }
     for villager in Villager.all { <Figure villager={villager}/> }
-    <Clapper at={game.today.stop.at}/>
+    <Clapper at={game.shown_stop.at}/>
   </svg>
 }
 

@@ -30,3 +30,9 @@ pub fn account(strike: Strike, disturbance: Disturbance) -> Text {
 
   "{signal.who.label} took {sound} for {signal.meaning.label}, and {deed(signal)}."
 }
+
+pub fn blame(strike: Strike, disturbance: Disturbance) -> Text {
+  alarms = strike.chain_to(disturbance.wave).map(whose_alarm)
+  route = if alarms.is_empty() { "" } else { ", by way of {listed(alarms)}" }
+  "Begun by strike {disturbance.strike}{route}"
+}

@@ -1,0 +1,85 @@
+// The ending, which recounts the day strike by strike, and can play it again on the map.
+import icons { Icon }
+import widgets/toasts
+import ../audio/player
+import ../game
+import ../playback
+import ../rules/strikes { Strike }
+import ../words/chronicle { account, blame, headline }
+import ../words/ending { arrival, reckoning, tale }
+import ../words/phrases { clock_time }
+import ./symbols { Token }
+
+fn stay() {
+  game.play(:stay_for_good)
+  player.play_chord(game.today.tuning.memory)
+}
+
+pub view Invitation() {
+  <div class="invitation">
+    <p>"This is your bell."</p>
+    <button on.click={stay()}>"Stay for good"</button>
+  </div>
+}
+
+action copy_tale() {
+  skip if running
+
+  is_copied = await Clipboard.write(tale(game.today))
+  toasts.show(if is_copied { "The tale is copied." } else { "This browser wouldn't copy it." })
+}
+
+pub view Homecoming() {
+  <h2 tabindex="-1" autofocus>"Home"</h2>
+  <p class="epilogue">{arrival(game.today)}</p>
+  <p class="epilogue">{reckoning(game.today)}</p>
+  <div class="choices">
+    <button
+      class="small primary"
+      on.click={
+        if playback.show.running { playback.skip() } else { playback.show(game.today.strikes) }
+      }
+    >
+      if playback.show.running { "Stop the replay" } else { "Replay the day" }
+    </button>
+    <button class="small" on.click={copy_tale()}>"Copy the tale"</button>
+    <button class="small" on.click={game.start_new_day()}>"Get lost again"</button>
+  </div>
+  <ol>
+    for strike in game.today.strikes key strike.number { <Chapter strike={strike}/> }
+  </ol>
+}
+
+view Chapter(strike: Strike) {
+  <li
+    id="strike-{strike.number}"
+    class="chapter"
+    class.playing={playback.progress?.strike.number == strike.number}
+  >
+    <header>
+      <h3>
+        <span class="kicker">"Strike {strike.number} · {clock_time(strike.time)} "</span>
+        {headline(strike)}
+      </h3>
+      <button
+        class="ghost icon"
+        aria-label="Replay strike {strike.number}"
+        title="Replay it"
+        on.click={playback.show([strike])}
+      >
+        <Icon name={icons.play}/>
+      </button>
+    </header>
+    if strike.disturbances().is_empty() { <p class="muted">"Nobody heard it."</p> }
+    <ul>
+      for i, disturbance in strike.disturbances() key i {
+        <li class="disturbance">
+          <Token meaning={disturbance.signal.meaning}/>
+          <div>
+            <p>{account(strike, disturbance)}</p><small>{blame(strike, disturbance)}</small>
+          </div>
+        </li>
+      }
+    </ul>
+  </li>
+}

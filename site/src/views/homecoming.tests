@@ -1,0 +1,109 @@
+import test_tabs { BrowserTab, css, wait }
+import ../audio/speaker { Speaker }
+import ../helpers { SilentSpeaker, follow, open_known_game }
+
+with test_tabs, Speaker = SilentSpeaker {}
+
+fn go_home() -> BrowserTab {
+  tab = open_known_game()
+  follow(tab, [
+    "Hop to the Forge",
+    "One stroke on the water barrel",
+    "Lie still for an hour",
+    "Hop to the Inn",
+    "Four strokes on the copper pan",
+    "Hop to the Mill",
+    "Hop to the Quarry",
+    "Two strokes on the ringing stone",
+    "Hop to the Mill",
+    "One stroke on the mill wheel",
+    "Hop to the Drowned Chapel",
+  ])
+  expect not tab.is_visible("Stay for good")
+  follow(tab, ["Five strokes on the chapel bell", "Stay for good"])
+  tab
+}
+
+test "the ending lays every disturbance at the right strike's door" {
+  tab = go_home()
+  expect tab.texts(css(".chapter h3")) == [
+    "Strike 1 · 6:10 am One stroke on the water barrel",
+    "Strike 2 · 7:30 am Four strokes on the copper pan",
+    "Strike 3 · 8:00 am Two strokes on the ringing stone",
+    "Strike 4 · 8:20 am One stroke on the mill wheel",
+    "Strike 5 · 8:40 am Five strokes on the chapel bell",
+  ]
+  expect tab.texts(css("#strike-1 small"))
+    == List.filled(3, Text("Begun by strike 1"))
+      + List.filled(3, Text("Begun by strike 1, by way of Tam's horn"))
+      + List.filled(2, Text("Begun by strike 1, by way of Tam's horn and Marta's gong"))
+  expect tab.texts(css("#strike-2 small")) == List.filled(3, Text("Begun by strike 2"))
+  expect tab.texts(css("#strike-3 p")) == ["Nobody heard it."]
+  expect tab.texts(css("#strike-4 p")) == [
+    "Osk took it for dinner, and turned up at the inn with his own spoon.",
+    "Hob took it for a flood, and slammed the sluice, which drained the causeway.",
+  ]
+  expect tab.texts(css("#strike-5 p")) == ["Hob heard it, and was surer than ever of a flood."]
+}
+
+test "the ending adds up the day, outlasts a reload, and can be copied" {
+  tab = go_home()
+  tab.reload()
+  expect tab.texts(css(".epilogue")) == [
+    "At 8:50 am the chapel bell had its tongue back, and the valley had some explaining to do.",
+    "There were reports of 5 dinners, 2 weddings, 3 floods, 1 wolf, 2 storms and 1 funeral. "
+      + "It was all you. Wren, Pike and Sister Agnes had a quiet day.",
+  ]
+  tab.click("Copy the tale")
+  copied = tab.copied() else panic("nothing was copied")
+  for line in tab.texts(css(".epilogue, .chapter p, .chapter small")) {
+    expect copied.contains(line)
+  }
+}
+
+test "the true bell is played with the same notes and timbre as the memory" {
+  tab = go_home()
+  tab.click("Remember it")
+  cues = Speaker.play.calls.map(call => call.args.cue)
+  bell = cues.first_where(cue => cue.strokes == 5)
+  expect bell?.notes == cues.last()?.notes and bell?.timbre == cues.last()?.timbre
+}
+
+test "a strange bell gives clues, but no home" {
+  tab = open_known_game()
+  follow(tab, [
+    "Hop to the Forge",
+    "Three strokes on the anvil",
+    "Hop to the Pasture",
+    "Two strokes on the trough",
+    "Hop to the Hermitage",
+    "One stroke on the hermitage bell",
+  ])
+  expect tab.is_visible("Something in you hums along with D4.")
+    and not tab.is_visible("Stay for good")
+}
+
+test "a replay shows the valley as it was, and changes nothing" {
+  tab = go_home()
+  ending = tab.screen()
+  tab.click("Replay strike 2")
+  wait(2500ms)
+  expect tab.attribute(css(".sounding"), "transform") == "translate(480 465)"
+  expect tab.count(css("#villager-osk .means-wedding, #strike-2.playing")) == 2
+  tab.click("Stop the replay")
+  expect tab.count(css("#villager-osk .means-dinner")) == 1
+
+  // There are five strikes, and two alarms.
+  played = Speaker.play.calls.size
+  tab.click("Replay the day")
+  wait(1m)
+  expect Speaker.play.calls.size == played + 7 and tab.screen() == ending
+}
+
+test "a clapper that's home stays there, until it gets lost again" {
+  tab = go_home()
+  tab.click(css("#stop-mill"))
+  expect tab.is_visible("Home") and tab.count(css(".stop.near")) == 0
+  tab.click("Get lost again")
+  expect tab.texts(css("#here, .clock")) == ["The Ditch", "6:00 am"]
+}

@@ -1,0 +1,45 @@
+// Sums up a finished day.
+import ../rules/day { Day }
+import ../rules/villagers { Meaning, Signal, Villager }
+import ./chronicle { account, blame, headline }
+import ./phrases { clock_time, listed }
+
+fn signals_taken(day: Day) -> List<Signal> {
+  day.strikes.flat_map(strike => strike.disturbances()).map(disturbance => disturbance.signal)
+}
+
+pub fn arrival(day: Day) -> Text {
+  "At {clock_time(day.time)} the {day.tuning.home.name} bell had its tongue back, and the valley had some explaining to do."
+}
+
+fn counted(meaning: Meaning, count: Int) -> Text {
+  count.with_noun(meaning.name, if meaning == :wolf { "wolves" } else { "{meaning.name}s" })
+}
+
+pub fn reckoning(day: Day) -> Text {
+  taken = signals_taken(day)
+  var reports = List<Text>()
+  for meaning in Meaning.all {
+    count = taken.count(signal => signal.meaning == meaning)
+    if count > 0 { reports.push(counted(meaning, count)) }
+  }
+
+  spared = Villager.all.filter(villager => not taken.any(signal => signal.who == villager))
+  names = listed(spared.map(villager => Text(villager.label)))
+  peace = if spared.is_empty() { "Nobody was spared." } else { "{names} had a quiet day." }
+  "There were reports of {listed(reports)}. It was all you. {peace}"
+}
+
+// The whole ending as plain text, to send to a friend.
+pub fn tale(day: Day) -> Text {
+  var lines: List<Text> = ["A Clapper Without a Bell", "", arrival(day), reckoning(day)]
+  for strike in day.strikes {
+    lines.push("\nStrike {strike.number}, {clock_time(strike.time)}: {headline(strike)}")
+    if strike.disturbances().is_empty() { lines.push("Nobody heard it.") }
+    for disturbance in strike.disturbances() {
+      lines.push("- {account(strike, disturbance)} ({blame(strike, disturbance)})")
+    }
+  }
+
+  lines.join("\n")
+}
