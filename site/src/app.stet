@@ -9,6 +9,7 @@ import ./audio/player
 import ./audio/speaker { Speaker, WebAudio }
 import ./game
 import ./views/chord_board { ChordBoard }
+import ./views/guide { HelpButton, Prologue }
 import ./views/homecoming { Homecoming, Invitation }
 import ./views/map { ValleyMap }
 import ./views/news { News }
@@ -38,6 +39,7 @@ view Page() {
 view Masthead() {
   <header class="masthead">
     <h1>"A Clapper Without a Bell"</h1>
+    <HelpButton/>
     <button
       class="ghost icon"
       aria-label="Mute"
@@ -62,6 +64,7 @@ view Here() {
   <StrikeList/>
   if game.today.allows(:stay_for_good) { <Invitation/> }
   <RoadList/>
+  if game.today.strikes.is_empty() { <Prologue/> }
   <section class="news" aria-live="polite">
     if game.today.strikes.last() is some(strike) { <News key={strike.number} strike={strike}/> }
   </section>

@@ -189,3 +189,13 @@ test "remembering, listening and imagining disturb nobody" with Speaker = Silent
   tab.press("escape")
   expect tab.count(css(".thought")) == 0 and tab.texts(css(".clock")) == ["6:00 am"]
 }
+
+test "the first screen tells the story, and the instructions open and close"
+    with Speaker = SilentSpeaker {} {
+  tab = open_known_game()
+  follow(tab, ["a chord", "How to play"])
+  expect Speaker.play.calls[0].args.cue.notes == [:c4, :d4, :d5, :e5]
+  expect tab.is_visible("How to get home") and tab.is_visible(css(".prologue"))
+  follow(tab, ["Back to the valley", "One stroke on the horseshoe"])
+  expect not tab.is_visible("How to get home") and not tab.is_visible(css(".prologue"))
+}
