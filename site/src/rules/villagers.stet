@@ -11,7 +11,7 @@ pub table Villager | label: Str     | trade: Str   | post: Point {
   tam              | "Tam"          | "shepherd"   | Point(358, 368)
   hob              | "Hob"          | "miller"     | Point(788, 462)
   quill            | "Miss Quill"   | "teacher"    | Point(148, 398)
-  ives             | "Old Ives"     | "hermit"     | Point(40, 200)
+  ives             | "Old Ives"     | "hermit"     | Point(38, 190)
   pike             | "Pike"         | "watchman"   | Point(448, 182)
   agnes            | "Sister Agnes" | "doorkeeper" | Point(958, 250)
 }
@@ -38,7 +38,7 @@ pub table Alarm | call: Call   | reach: Paces | timbre: Timbre {
 
 // Whoever knows a signal goes `to` a place on hearing it, and may open or close a road while there.
 pub table Signal | who: Villager | meaning: Meaning | call: Call   | to: Point {
-  wren_dinner    | :wren         | :dinner          | Call(:a4, 2) | Point(478, 568)
+  wren_dinner    | :wren         | :dinner          | Call(:a4, 2) | Point(470, 578)
   wren_flood     | :wren         | :flood           | Call(:c4, 4) | Point(310, 552)
   wren_wolf      | :wren         | :wolf            | Call(:g5, 5) | Point(325, 655)
   marta_dinner   | :marta        | :dinner          | Call(:a3, 3) | Point(540, 428)
@@ -48,9 +48,9 @@ pub table Signal | who: Villager | meaning: Meaning | call: Call   | to: Point {
   bram_wedding   | :bram         | :wedding         | Call(:e5, 3) | Point(232, 405)
   bram_dinner    | :bram         | :dinner          | Call(:c4, 2) | Point(430, 505)
   osk_wedding    | :osk          | :wedding         | Call(:c5, 4) | Point(622, 462)
-  osk_flood      | :osk          | :flood           | Call(:a3, 3) | Point(762, 535)
+  osk_flood      | :osk          | :flood           | Call(:a3, 3) | Point(755, 545)
   osk_dinner     | :osk          | :dinner          | Call(:e4, 1) | Point(528, 522)
-  tam_wolf       | :tam          | :wolf            | Call(:d5, 4) | Point(400, 282)
+  tam_wolf       | :tam          | :wolf            | Call(:d5, 4) | Point(408, 290)
   tam_storm      | :tam          | :storm           | Call(:a3, 2) | Point(232, 300)
   tam_dinner     | :tam          | :dinner          | Call(:a4, 1) | Point(265, 352)
   hob_flood      | :hob          | :flood           | Call(:g3, 4) | Point(706, 545)

@@ -1,9 +1,9 @@
 circle { pointer-events: none; }
 
 .earshot {
-  fill: #fffbe600;
-  stroke: #fffbe6c0;
-  stroke-width: 1.5;
+  fill: #fffbe612;
+  stroke: #fffbe6;
+  stroke-width: 2;
   stroke-dasharray: 7 6;
   transition: fill 0.2s;
   animation: appear 0.6s;

@@ -13,7 +13,15 @@
 .invitation p { font-size: 1.2rem; font-style: italic; }
 .invitation button { background: var(--ink); color: var(--cream); }
 
-h2 { color: var(--gold); font-size: 2.6rem; font-style: italic; font-weight: 500; text-align: center; outline: none; }
+.home-bell { flex: none; height: 112px; margin-top: 6px; }
+.swinging { animation: swing 2.4s ease-in-out 3; }
+
+@keyframes swing {
+  25% { rotate: 12deg; }
+  75% { rotate: -12deg; }
+}
+
+h2 { color: var(--gold); font-size: 2.2rem; font-style: italic; font-weight: 500; text-align: center; outline: none; }
 .epilogue { line-height: 1.35; animation: appear 1.5s; }
 .choices { display: flex; flex-wrap: wrap; gap: 6px; }
 .choices button { flex: 1; }

@@ -9,7 +9,8 @@ text { text-anchor: middle; fill: var(--ink); }
 .clearing { fill: #f4e6bd; stroke: #a8925f; }
 .obstacle { transition: opacity 0.9s, translate 0.9s; }
 .obstacle.cleared { opacity: 0; translate: 24px -14px; }
-.no-entry { fill: #c0392b; stroke: white; stroke-width: 2.5; }
+.prop { animation: appear 0.6s 0.6s backwards; }
+.no-entry { fill: #c0392b; stroke: white; stroke-width: 2; }
 
 .stop { cursor: pointer; }
 .sign rect { fill: var(--cream); opacity: 0.8; transition: fill 0.3s; }

@@ -1,8 +1,9 @@
 // The map of the valley.
 import icons { Icon }
+import ../art/props { Prop }
 import ../game
 import ../rules/valley { Point, Road, Stop, height, road_between, width }
-import ../rules/villagers { Meaning, Villager }
+import ../rules/villagers { Meaning, Signal, Villager }
 import ./earshot { Earshot }
 import ./sky { Nightfall, Sky }
 import ./symbols { meaning_icon }
@@ -16,6 +17,9 @@ pub view ValleyMap() {
     for stop in Stop.all {
       <ellipse class="clearing" cx={stop.at.x} cy={stop.at.y} rx="17" ry="8"/>
       <use href="#place-{stop.name}" x={stop.at.x} y={stop.at.y}/>
+    }
+    for signal in Signal.all if game.shown_errands.is_running(signal) {
+      <g class="prop" transform="translate({signal.to.x} {signal.to.y})"><Prop signal={signal}/></g>
     }
     <Nightfall time={game.today.time}/>
     <Earshot/>
@@ -50,7 +54,7 @@ view RoadLine(road: Road) {
         />
       }
       if game.shown_errands.blocking(road) is not none {
-        <g class="no-entry"><circle r="10"/><path d="M -5 0 H 5"/></g>
+        <g class="no-entry"><circle r="8"/><path d="M -4 0 H 4"/></g>
       }
     </g>
   </g>

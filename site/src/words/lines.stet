@@ -35,7 +35,7 @@ pub table deed(signal: Signal) -> Str {
   :wren_dinner   => "left for the inn with eleven geese in single file"
   :wren_flood    => "marched her geese up to Cinder Lane, forgetting that they float"
   :wren_wolf     => "hid behind the geese and blew her whistle"
-  :marta_dinner  => "served the soup as it was and beat her gong"
+  :marta_dinner  => "beat her gong over a soup that was still cold"
   :marta_wedding => "laid tables for ninety across the High Street"
   :marta_funeral => "went from door to door with a ham, asking who it was for"
   :bram_fire     => "formed a bucket chain of one across Cinder Lane"
@@ -53,12 +53,12 @@ pub table deed(signal: Signal) -> Str {
   :quill_fire    => "led the children out in pairs, leaving the gate wide open"
   :quill_dinner  => "lost the class halfway through the seven times table"
   :quill_storm   => "flew a kite with a key on it, for science"
-  :ives_dinner   => "let down his ladder and gave up a nine-year fast"
+  :ives_dinner   => "let down his ladder after a nine-year fast"
   :ives_flood    => "climbed his crag to say that he had told them so"
-  :pike_fire     => "raised the barrier and wedged the fire cart on the high bridge"
+  :pike_fire     => "raised the barrier, only to wedge the fire cart on the high bridge"
   :pike_wolf     => "sounded the charge on his bugle, from where he stood"
   :pike_storm    => "left his post to take in the washing"
   :agnes_wedding => "slipped down to the quarry to pick flowers"
-  :agnes_funeral => "unbarred the great gate and spoke well of the deceased"
+  :agnes_funeral => "unbarred the great gate, speaking well of the deceased"
   :agnes_dinner  => "rang her handbell through the middle of a psalm"
 }
