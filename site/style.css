@@ -52,6 +52,11 @@ li { margin: 0; }
 
 @keyframes appear { from { opacity: 0; } }
 
+/* What's scrolled into view has to clear the map, which sticks to the top of a phone's screen. */
+@media (max-width: 999px) and (orientation: portrait) {
+  html { scroll-padding-top: min(70vw, 450px); }
+}
+
 @media (prefers-reduced-motion: reduce) {
   * { animation: none !important; transition: none !important; }
 }

@@ -6,7 +6,7 @@ main {
     "valley masthead" 36px
     "valley panel" auto
     "chord panel" 1fr
-    / minmax(0, var(--map-width)) minmax(385px, 440px);
+    / minmax(620px, var(--map-width)) minmax(340px, 440px);
   justify-content: center;
   gap: 8px 12px;
   min-height: 100dvh;
@@ -38,8 +38,23 @@ h1 { margin: 0 auto 0 4px; color: var(--gold); font-size: 1.4rem; font-style: it
 .here h2 { font-size: 1.45rem; outline: none; }
 .here p { width: 100%; color: var(--muted-foreground); font-size: 0.92rem; font-style: italic; }
 
+.columns-if-wide { display: grid; grid-template-columns: repeat(auto-fit, minmax(min(315px, 100%), 1fr)); gap: 12px 16px; }
+.choices { display: grid; align-content: start; gap: 12px; }
+
+/* A short, wide window has room for the news beside the choices, and not below them. */
+@media (min-width: 1360px) and (min-aspect-ratio: 2 / 1) {
+  main { grid-template-columns: minmax(620px, var(--map-width)) 700px; }
+}
+
 @media (max-width: 999px) {
-  main { grid-template: "masthead" "valley" "panel" "chord" / minmax(0, 760px); align-content: start; padding: 8px; }
+  main { display: flex; flex-direction: column; justify-content: start; padding: 8px max(8px, 50vw - 320px); }
   h1 { font-size: 1.2rem; }
-  .panel { contain: none; }
+  .valley { align-self: stretch; }
+  .panel { contain: none; overflow: visible; }
+  .opening { order: -1; }
+}
+
+/* On a phone the map stays in view, so that no strike goes unseen. */
+@media (max-width: 999px) and (orientation: portrait) {
+  .valley { position: sticky; top: 0; z-index: 2; box-shadow: 0 6px 14px #171821; }
 }

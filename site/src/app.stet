@@ -26,7 +26,7 @@ view Page() {
     <svg class="sr-only" aria-hidden="true"><Places/><People/><Obstacles/></svg>
     <Masthead/>
     <div class="valley"><Zoomable label="Map"><ValleyMap/></Zoomable></div>
-    <div class="panel">
+    <div class="panel" key={game.today.is_over}>
       if game.today.is_over { <Homecoming/> } else { <Here/> }
     </div>
     <ChordBoard/>
@@ -56,16 +56,23 @@ view Masthead() {
 }
 
 view Here() {
-  <header class="here">
-    <h2 id="here" tabindex="-1">"The {game.today.stop.label}"</h2>
-    <span class="clock">{clock_time(game.today.time)}</span>
-    <p>{scene_at(game.today.stop)}</p>
-  </header>
-  <StrikeList/>
-  if game.today.allows(:stay_for_good) { <Invitation/> }
-  <RoadList/>
-  if game.today.strikes.is_empty() { <Prologue/> }
-  <section class="news" aria-live="polite">
-    if game.today.strikes.last() is some(strike) { <News key={strike.number} strike={strike}/> }
-  </section>
+  <div class="columns-if-wide">
+    <div class="choices">
+      <header class="here">
+        <h2 id="here" tabindex="-1">"The {game.today.stop.label}"</h2>
+        <span class="clock">{clock_time(game.today.time)}</span>
+        <p>{scene_at(game.today.stop)}</p>
+      </header>
+      <StrikeList/>
+      if game.today.allows(:stay_for_good) { <Invitation/> }
+      <RoadList/>
+    </div>
+    <section class.opening={game.today.strikes.is_empty()} aria-live="polite">
+      if game.today.strikes.last() is some(strike) {
+        <News key={strike.number} strike={strike}/>
+      } else {
+        <Prologue/>
+      }
+    </section>
+  </div>
 }

@@ -199,3 +199,21 @@ test "the first screen tells the story, and the instructions open and close"
   follow(tab, ["Back to the valley", "One stroke on the horseshoe"])
   expect not tab.is_visible("How to get home") and not tab.is_visible(css(".prologue"))
 }
+
+test "the page fits a phone, a tablet and a laptop" {
+  tab = open_known_game()
+  (width, height) = each((340, 700), (820, 1100), (1024, 768), (1366, 650))
+  tab.resize(width, height)
+  follow(tab, [
+    "Hop to the Forge",
+    "Three strokes on the anvil",
+    "Hop to the Pasture",
+    "Two strokes on the trough",
+    "Hop to the Hermitage",
+  ])
+  expect not tab.overflows_horizontally(css("html, .panel, .board, .things li"))
+  board = tab.bounding_box(css(".board"))
+  if width > 1000 { expect board.y + board.height <= F64(height) }
+  tab.click(in_row("Hermitage bell", "Old Ives"))
+  expect not tab.overflows_horizontally(css("dialog"))
+}

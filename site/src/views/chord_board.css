@@ -35,8 +35,10 @@ h2 { font-size: 1.3rem; }
 .is-yours { border-color: var(--gold); background: var(--gold); color: var(--ink); font-weight: 700; box-shadow: 0 0 10px #f0bd5588; }
 .is-not_yours { border-color: transparent; background: none; color: #989cad; text-decoration: line-through; }
 
-.bells { display: grid; flex: 1 1 290px; grid-template-columns: repeat(5, minmax(0, 100px)); justify-content: space-around; gap: 6px; }
+.bells { display: grid; flex: 1 1 290px; grid-template-columns: repeat(5, minmax(0, 90px)); justify-content: space-around; gap: 6px; }
 li { position: relative; display: grid; justify-items: center; gap: 4px; padding-top: 26px; }
+
+li .note { max-width: 58%; }
 
 li svg {
   position: absolute;

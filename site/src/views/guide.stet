@@ -44,7 +44,7 @@ view Instructions(on.close) {
     </p>
     <h3>"Be misunderstood"</h3>
     <p>
-      "Everyone inside a thing's circle hears it. They notice only its lowest note and the number "
+      "Those standing in a thing's circle hear it. They notice only its lowest note and the number "
       "of strokes, and take that for the closest signal they know. A stroke out counts as much as "
       "two notes out. Some of them pass the word on."
     </p>

@@ -67,11 +67,15 @@ view HomeBell() {
 }
 
 view Chapter(strike: Strike) {
-  <li
-    id="strike-{strike.number}"
-    class="chapter"
-    class.playing={playback.progress?.strike.number == strike.number}
-  >
+  live is_playing = playback.progress?.strike.number == strike.number
+
+  task keep_in_view {
+    run while @is_playing
+
+    Window.scroll_into_view("strike-{strike.number}")
+  }
+
+  <li id="strike-{strike.number}" class="chapter" class.playing={@is_playing}>
     <header>
       <h3>
         <span class="kicker">"Strike {strike.number} · {clock_time(strike.time)} "</span>
@@ -81,9 +85,10 @@ view Chapter(strike: Strike) {
         class="ghost icon"
         aria-label="Replay strike {strike.number}"
         title="Replay it"
-        on.click={playback.show([strike])}
+        aria-pressed={@is_playing}
+        on.click={if @is_playing { playback.skip() } else { playback.show([strike]) }}
       >
-        <Icon name={icons.play}/>
+        <Icon name={if @is_playing { icons.square } else { icons.play }}/>
       </button>
     </header>
     if strike.disturbances().is_empty() { <p class="muted">"Nobody heard it."</p> }

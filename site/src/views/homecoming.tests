@@ -93,6 +93,10 @@ test "a replay shows the valley as it was, and changes nothing" {
   tab.click("Stop the replay")
   expect tab.count(css("#villager-osk .means-dinner")) == 1
 
+  tab.click("Replay the day")
+  follow(tab, ["Replay strike 1"])
+  expect Speaker.play.calls.last()?.args.cue.notes == [:a3, :a4]
+
   // There are five strikes, and two alarms.
   played = Speaker.play.calls.size
   tab.click("Replay the day")

@@ -41,3 +41,9 @@ text { text-anchor: middle; fill: var(--ink); }
 .thought path { fill: var(--meaning); stroke: var(--ink); stroke-width: 1.3; }
 
 @keyframes pop { from { scale: 0; } }
+
+@media (max-width: 560px) {
+  .sign { scale: 1.4; translate: 0 -4px; }
+  .figure, .clapper { scale: 1.3; }
+  .figure text { font-size: 12px; }
+}

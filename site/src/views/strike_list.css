@@ -11,7 +11,7 @@ li {
 
 .picture { display: grid; grid-row: span 2; place-items: center; color: var(--gold); }
 .picture :global(svg) { width: 30px; height: 30px; stroke-width: 1.5; }
-header { display: flex; align-items: center; gap: 4px; }
+header { display: flex; flex-wrap: wrap; align-items: center; gap: 4px; }
 h3 { margin-right: auto; font-size: 1.05rem; line-height: 1.2; }
 .hearers { color: var(--muted-foreground); font-size: 0.875rem; line-height: 1.3; }
 .hearers button { color: var(--cream); text-decoration: underline dotted; }
