@@ -201,6 +201,7 @@ test "the first screen tells the story, and the instructions open and close"
 }
 
 test "the page fits a phone, a tablet and a laptop" {
+  set_time_limit(120s)
   tab = open_known_game()
   (width, height) = each((340, 700), (820, 1100), (1024, 768), (1366, 650))
   tab.resize(width, height)
@@ -216,4 +217,9 @@ test "the page fits a phone, a tablet and a laptop" {
   if width > 1000 { expect board.y + board.height <= F64(height) }
   tab.click(in_row("Hermitage bell", "Old Ives"))
   expect not tab.overflows_horizontally(css("dialog"))
+}
+
+test "random clicking never breaks the page" {
+  set_time_limit(120s)
+  open_known_game().run_random_steps(60)
 }

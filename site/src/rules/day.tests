@@ -1,6 +1,9 @@
+import random
 import ./casting { cast_bells }
+import ./sounds { Call, Sound }
 import ./things { things_at }
 import ./valley { Road }
+import ./villagers { Signal, Villager, alarm_raised_by }
 
 fn after(moves: [Move]) -> Day { play_all(cast_bells(1), moves) }
 
@@ -18,7 +21,7 @@ test "an errand holds a road open for six moves" {
   expect day.stop == :orchard and not day.allows(:walk(:ditch))
 }
 
-// The things here that aren't bells, whose pitch is the same in every game.
+// The walks come first. Bells are left out, since their pitch differs from game to game.
 fn sure_moves(day: Day) -> List<Move> {
   var moves = Stop.all.map(stop => Move.walk(stop)).filter(move => day.allows(move))
   for thing in things_at(day.stop) {
@@ -88,4 +91,71 @@ test "a rest always quiets the valley" (choices: List<u8>) {
 
   day.play(:rest)
   expect day.errands == Errands {}
+}
+
+// A plain model of the valley, which shares only the tables with the real rules. `doing` has the
+// signal that each villager last acted on, and when.
+type Model {
+  doing: Map<Villager, (Signal, Int)> = Map(),
+  story: List<(Int, List<Signal>, Signal)> = [],
+}
+
+fn Model.errand(self, villager: Villager, now: Int) -> Signal? {
+  (signal, since) = try @doing.get(villager)
+  if now - since <= 60 { signal } else { none }
+}
+
+fn nearest_known(villager: Villager, call: Call) -> Signal {
+  for gap in 0..20 {
+    for signal in Signal.all {
+      notes_out = (Int(signal.call.pitch) - Int(call.pitch)).abs()
+      strokes_out = (signal.call.strokes - call.strokes).abs()
+      if signal.who == villager and notes_out + 2 * strokes_out == gap { return signal }
+    }
+  }
+
+  panic("no signal is near")
+}
+
+fn Model.strike(edit self, number: Int, first: Sound, now: Int) {
+  var queue: List<(Sound, List<Signal>)> = [(first, [])], criers = Set<Villager>()
+  while not queue.is_empty() {
+    (sound, chain) = queue.remove(0)
+    if chain.last() is some(cause) {
+      if criers.has(cause.who) or @errand(cause.who, now) != cause { continue }
+      criers.add(cause.who)
+    }
+
+    for villager in Villager.all {
+      at = @errand(villager, now)?.to else villager.post
+      paces = F64(at.x - sound.from.x).hypot(F64(at.y - sound.from.y))
+      if paces > F64(sound.reach) or chain.last()?.who == villager { continue }
+      signal = nearest_known(villager, sound.call)
+      @doing[villager] = (signal, now)
+      @story.push((number, chain, signal))
+      if alarm_raised_by(signal) is some(alarm) {
+        queue.push(
+          (Sound { call: alarm.call, from: signal.to, reach: alarm.reach }, chain + [signal])
+        )
+      }
+    }
+  }
+}
+
+test "a long day has the same disturbances, from the same causes, as in the model" (seed: Int) {
+  var day = Day(cast_bells(seed)), model = Model {}, rng = random.new(seed), count = 0
+  for _ in 0..60 {
+    moves = sure_moves(day)
+    move = moves[if rng.chance(0.5) { rng.below(4) } else { rng.below(moves.size) }]
+    if move is :strike(thing, strokes) {
+      count += 1
+      model.strike(count, thing.sound(day.tuning, strokes), day.time)
+    }
+
+    day.play(move)
+  }
+
+  expect model.story == day.strikes.flat_map(strike => {
+    strike.disturbances().map(one => (one.strike, strike.chain_to(one.wave), one.signal))
+  })
 }

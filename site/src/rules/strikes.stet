@@ -18,6 +18,10 @@ pub type Wave {
   pub readonly after: Errands,
 }
   claim @reactions == reactions_to(@sound, @before)
+  // Whoever reacts was within earshot, and goes on the very errand that's reported.
+  claim every signal in @reactions {
+    @sound.reaches(@before.position(signal.who)) and @after.is_running(signal)
+  }
   // Nobody leaves what they were doing for a sound that they couldn't hear.
   claim every villager: Villager {
     @sound.reaches(@before.position(villager)) or @after.of(villager) == @before.of(villager)
