@@ -62,6 +62,8 @@ test "muting silences what's ringing and what follows" with Speaker = SilentSpea
   tab.click("Three strokes on the milk churn")
   follow(tab, ["Mute", "One stroke on the horseshoe"])
   expect Speaker.hush.calls.size == 1 and Speaker.play.calls.size == 1
+  tab.reload()
+  expect tab.attribute("Mute", "aria-pressed") == "true"
   follow(tab, ["Mute", "One stroke on the horseshoe"])
   expect Speaker.play.calls.size == 2
 }
@@ -118,6 +120,7 @@ test "each clue is marked on the chord, until one bell is left" {
 test "a reload keeps the day, even in the middle of a strike" {
   tab = open_tab("/")
   bells = tab.texts(css(".bells .note"))
+  tab.reload()
   tab.click("Three strokes on the milk churn")
   tab.reload()
   expect tab.texts(css(".bells .note")) == bells

@@ -20,6 +20,11 @@ var first_game = new_game()
 
 live saved = storage.slot("clapper", @first_game, on.outside_change: playback.skip())
 
+// The chord can be heard before the first move, so it has to be kept from the start.
+task keep_first_game {
+  if @saved.found is none { @saved.set(@first_game) }
+}
+
 pub live today = play_all(cast_bells(@saved.value.seed), @saved.value.moves)
 pub live clues = Clues(@today)
 

@@ -1,4 +1,5 @@
 // Chooses what the player hears.
+import storage
 import ../rules/notes { Chord }
 import ../rules/sounds { Call }
 import ../rules/strikes { Strike, Wave }
@@ -6,10 +7,11 @@ import ../rules/valley { width }
 import ../rules/villagers { alarm_raised_by }
 import ./speaker { Cue, Speaker }
 
-pub var is_muted = false
+live muting = storage.slot("clapper-muted", false)
+pub live is_muted = @muting.value
 
 pub fn toggle_mute() {
-  @is_muted = not @is_muted
+  @muting.set(not @is_muted)
   if @is_muted { Speaker.hush() }
 }
 

@@ -60,6 +60,7 @@ view RoadLine(road: Road) {
   </g>
 }
 
+// This is a shortcut for the pointer. The keyboard uses the list of roads.
 view Signpost(stop: Stop) {
   live is_near =
     road_between(game.today.stop, stop) is some(road) and game.shown_errands.is_open(road)
@@ -67,6 +68,7 @@ view Signpost(stop: Stop) {
   <g
     id="stop-{stop.name}"
     class="stop"
+    role="presentation"
     class.near={@is_near and not game.today.is_over}
     transform="translate({stop.at.x} {stop.at.y})"
     on.click={game.play(:walk(stop))}
