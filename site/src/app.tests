@@ -1,4 +1,4 @@
-import test_tabs { css, in_row, open_blank_tab, open_tab, wait }
+import test_tabs { BrowserTab, css, in_row, open_blank_tab, open_tab, wait }
 import ./audio/speaker { Cue }
 import ./helpers { SilentSpeaker, follow, open_known_game }
 
@@ -225,4 +225,21 @@ test "the page fits a phone, a tablet and a laptop" {
 test "random clicking never breaks the page" {
   set_time_limit(120s)
   open_known_game().run_random_steps(60)
+}
+
+fn is_drawn_at(tab: BrowserTab, selector: Str, x: Int, y: Int) -> Bool {
+  tab.attribute(css(selector), "style") is some(style) and style.contains("{x}px {y}px")
+}
+
+test "the map draws people where the rules have them, and the sky follows the clock" {
+  tab = open_tab("/")
+  expect is_drawn_at(tab, "#villager-marta", 425, 452) and is_drawn_at(tab, ".clapper", 400, 610)
+  follow(tab, ["One stroke on the milk churn", "Hop to the Forge"])
+  expect is_drawn_at(tab, "#villager-marta", 450, 365) and is_drawn_at(tab, ".clapper", 300, 460)
+  tab.focus("One stroke on the anvil")
+  expect ["cx", "cy", "r"].filter_map(name => tab.attribute(css(".considered"), name))
+    == ["300", "460", "235"]
+  expect tab.count(css(".shade.dawn")) == 1
+  for _ in 0..15 { tab.click("Lie still for an hour") }
+  expect tab.count(css(".shade.night")) == 1
 }
