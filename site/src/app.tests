@@ -1,6 +1,6 @@
 import test_tabs { BrowserTab, css, in_row, open_blank_tab, open_tab, wait }
 import ./audio/speaker { Cue }
-import ./helpers { SilentSpeaker, follow, open_known_game }
+import ./helpers { SilentSpeaker, follow, is_drawn_at, open_known_game }
 
 with test_tabs
 
@@ -20,6 +20,7 @@ test "a strike is heard by those it names, and the news tells what they did" {
   tab = open_tab("/")
   expect tab.texts(css(".hearers")) == ["Wren and Marta will hear.", "Wren will hear."]
   expect tab.attribute(css("#earshot-churn"), "r") == "180"
+  expect tab.texts(css(".things .note")) == ["E4", "E5", "E5", "A5"]
   follow(tab, ["One stroke on the milk churn"])
   expect tab.texts(css(".reactions li")) == [
     "Wren took it for dinner, and left for the inn with eleven geese in single file.",
@@ -40,6 +41,8 @@ test "an alarm is seen and heard after the strike that set it off" with Speaker 
   wait(3s)
   expect tab.count(css(".reactions li")) == 2 and tab.count(css(".thought")) == 2
   expect tab.attribute(css(".sounding"), "transform") == "translate(540 428)"
+  expect tab.attribute(css(".sounding .earshot"), "r") == "150"
+  expect tab.is_visible("Strike 1 · Three strokes on the milk churn")
   gong = Speaker.play.calls[1].args.cue
   expect gong.notes == [:c4] and gong.strokes == 3 and gong.pan > 0.0
   wait(3s)
@@ -225,10 +228,6 @@ test "the page fits a phone, a tablet and a laptop" {
 test "random clicking never breaks the page" {
   set_time_limit(120s)
   open_known_game().run_random_steps(60)
-}
-
-fn is_drawn_at(tab: BrowserTab, selector: Str, x: Int, y: Int) -> Bool {
-  tab.attribute(css(selector), "style") is some(style) and style.contains("{x}px {y}px")
 }
 
 test "the map draws people where the rules have them, and the sky follows the clock" {

@@ -1,5 +1,5 @@
 // What the page tests share.
-import test_tabs { BrowserTab, open_blank_tab, wait }
+import test_tabs { BrowserTab, css, open_blank_tab, wait }
 import ./audio/speaker { Cue, Speaker }
 
 pub data SilentSpeaker {}
@@ -24,4 +24,8 @@ pub fn open_known_game() -> BrowserTab {
   tab.store(:local, "clapper", `{"seed": 1}`)
   tab.visit("/")
   tab
+}
+
+pub fn is_drawn_at(tab: BrowserTab, selector: Str, x: Int, y: Int) -> Bool {
+  tab.attribute(css(selector), "style") is some(style) and style.contains("{x}px {y}px")
 }

@@ -1,6 +1,6 @@
 import test_tabs { BrowserTab, css, wait }
 import ../audio/speaker { Speaker }
-import ../helpers { SilentSpeaker, follow, open_known_game }
+import ../helpers { SilentSpeaker, follow, is_drawn_at, open_known_game }
 
 with test_tabs, Speaker = SilentSpeaker {}
 
@@ -56,6 +56,7 @@ test "the ending adds up the day, outlasts a reload, and can be copied" {
   ]
   tab.click("Copy the tale")
   copied = tab.copied() else panic("nothing was copied")
+  expect copied.contains("Strike 3, 8:00 am: Two strokes on the ringing stone\nNobody heard it.")
   for line in tab.texts(css(".epilogue, .chapter p, .chapter small")) {
     expect copied.contains(line)
   }
@@ -89,6 +90,7 @@ test "a replay shows the valley as it was, and changes nothing" {
   tab.click("Replay strike 2")
   wait(2500ms)
   expect tab.attribute(css(".sounding"), "transform") == "translate(480 465)"
+  expect is_drawn_at(tab, ".clapper", 480, 465)
   expect tab.count(css("#villager-osk .means-wedding, #strike-2.playing")) == 2
   tab.click("Stop the replay")
   expect tab.count(css("#villager-osk .means-dinner")) == 1
