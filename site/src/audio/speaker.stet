@@ -27,7 +27,7 @@ pub port Speaker {
 data Mixer { context: AudioContext, input: GainNode, output: GainNode }
 
 fn Mixer.new(context: AudioContext) -> Mixer {
-  (input, output) = (GainNode(context, gain: 0.45), GainNode(context))
+  (input, output) = (GainNode(context, gain: 0.7), GainNode(context))
   limiter = DynamicsCompressorNode(context, threshold: -12)
   delay = DelayNode(context, delay_time: 0.13)
   muffle = BiquadFilterNode(context, type: :lowpass, frequency: 1500)

@@ -11,7 +11,7 @@ const peak = 0.8
 data Partial { hertz: F64, level: F64, seconds: F64 }
 
 table ring_seconds(timbre: Timbre) -> F64 {
-  :bronze => 7.0
+  :bronze => 10.0
   :iron   => 3.5
   :tin    => 2.2
   :stone  => 1.6
