@@ -2,6 +2,7 @@ import icons { Icon }
 import extra/zoomable { Zoomable }
 import widgets/dialog
 import widgets/toasts
+import widgets/tooltips
 import ./art/obstacles { Obstacles }
 import ./art/people { People }
 import ./art/places { Places }
@@ -33,6 +34,7 @@ view Page() {
     <VillagerCard/>
     <dialog.ConfirmDialog/>
     <toasts.ToastList/>
+    <tooltips.Tooltips/>
   </main>
 }
 
@@ -43,13 +45,18 @@ view Masthead() {
     <button
       class="ghost icon"
       aria-label="Mute"
-      title="Mute"
+      data-tip="Mute"
       aria-pressed={player.is_muted}
       on.click={player.toggle_mute()}
     >
       <Icon name={if player.is_muted { icons.volume_x } else { icons.volume_2 }}/>
     </button>
-    <button class="ghost icon" aria-label="New day" title="New day" on.click={game.start_new_day()}>
+    <button
+      class="ghost icon"
+      aria-label="New day"
+      data-tip="New day"
+      on.click={game.start_new_day()}
+    >
       <Icon name={icons.rotate_ccw}/>
     </button>
   </header>

@@ -48,7 +48,7 @@ view BellCard(bell: Bell, is_ruled_out: Bool) {
     <button
       class="plain"
       aria-label="Listen to the wind in the {bell.name} bell"
-      title="Listen to the wind in it"
+      data-tip="Listen to the wind in it"
       on.click={player.play_chord(@chord)}
     >
       {bell.label}
@@ -66,7 +66,12 @@ pub view NoteChip(note: Note) {
   live verdict = game.clues.verdict(note)
   live description = "{note.label}, {remark(@verdict)}"
 
-  <span class="note is-{@verdict.name}" role="img" aria-label={@description} title={@description}>
+  <span
+    class="note is-{@verdict.name}"
+    role="img"
+    aria-label={@description}
+    data-tip={@description}
+  >
     {note.label}
   </span>
 }

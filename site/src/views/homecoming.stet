@@ -84,7 +84,7 @@ view Chapter(strike: Strike) {
       <button
         class="ghost icon"
         aria-label="Replay strike {strike.number}"
-        title="Replay it"
+        data-tip="Replay it"
         aria-pressed={@is_playing}
         on.click={if @is_playing { playback.skip() } else { playback.show([strike]) }}
       >

@@ -25,7 +25,7 @@ pub view RoadList() {
       <h3 class="kicker">"Hop on to"</h3>
       <button
         class="ghost small"
-        title="Everyone goes back to their post"
+        data-tip="Everyone goes back to their post"
         on.click={game.play(:rest)}
       >
         <Icon name={icons.hourglass}/>"Lie still for an hour"

@@ -64,7 +64,7 @@ view KnownSignal(signal: Signal) {
     <button
       class="ghost icon"
       aria-label="Imagine the signal for {signal.meaning.label}"
-      title="Imagine it"
+      data-tip="Imagine it"
       on.click={player.play_call(signal.call)}
     >
       <Icon name={icons.music}/>
@@ -117,7 +117,7 @@ view Guess(villager: Villager, call: Call) {
     class.exact={@signal.call == call}
     role="img"
     aria-label={@description}
-    title={@description}
+    data-tip={@description}
   >
     <Icon name={meaning_icon(@signal.meaning)}/>
   </span>
