@@ -30,7 +30,11 @@ pub type Day {
       and strike.waves[0].sound == strike.thing.sound(@tuning, strike.strokes)
   }
   // Nobody ends up in the wrong bell.
-  claim if @is_over { has_rung_true(@strikes, @stop, @tuning) }
+  claim if @is_over {
+    any strike in @strikes {
+      strike.thing.stop == @stop and strike.notes == @tuning.memory.notes()
+    }
+  }
 
 pub fn Day.new(tuning: Tuning) -> Day { Day { tuning } }
 
