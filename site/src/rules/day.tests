@@ -1,9 +1,8 @@
-import random
 import ./casting { cast_bells }
-import ./sounds { Call, Sound }
+import ./model { Model, chapter_of, wander }
 import ./things { things_at }
 import ./valley { Road }
-import ./villagers { Signal, Villager, alarm_raised_by }
+import ./villagers { Signal, Villager }
 
 fn after(moves: [Move]) -> Day { play_all(cast_bells(1), moves) }
 
@@ -93,69 +92,44 @@ test "a rest always quiets the valley" (choices: List<u8>) {
   expect day.errands == Errands {}
 }
 
-// A plain model of the valley, which shares only the tables with the real rules. `doing` has the
-// signal that each villager last acted on, and when.
-type Model {
-  doing: Map<Villager, (Signal, Int)> = Map(),
-  story: List<(Int, List<Signal>, Signal)> = [],
-}
-
-fn Model.errand(self, villager: Villager, now: Int) -> Signal? {
-  (signal, since) = try @doing.get(villager)
-  if now - since <= 60 { signal } else { none }
-}
-
-fn nearest_known(villager: Villager, call: Call) -> Signal {
-  for gap in 0..20 {
-    for signal in Signal.all {
-      notes_out = (Int(signal.call.pitch) - Int(call.pitch)).abs()
-      strokes_out = (signal.call.strokes - call.strokes).abs()
-      if signal.who == villager and notes_out + 2 * strokes_out == gap { return signal }
-    }
-  }
-
-  panic("no signal is near")
-}
-
-fn Model.strike(edit self, number: Int, first: Sound, now: Int) {
-  var queue: List<(Sound, List<Signal>)> = [(first, [])], criers = Set<Villager>()
-  while not queue.is_empty() {
-    (sound, chain) = queue.remove(0)
-    if chain.last() is some(cause) {
-      if criers.has(cause.who) or @errand(cause.who, now) != cause { continue }
-      criers.add(cause.who)
+test "a long day agrees with the model after every move" (seed: Int) {
+  tuning = cast_bells(seed)
+  var day = Day(tuning), expected = Model { tuning }
+  for move in wander(tuning, seed, 300) {
+    day.play(move)
+    expected.play(move)
+    expect (day.time, day.stop, day.is_over) == (expected.time, expected.stop, expected.is_over)
+    expect Road.all.filter(road => day.errands.is_open(road)) == expected.open_roads()
+    for road in Road.all.filter(road => day.stop == road.from or day.stop == road.to) {
+      expect day.errands.next_change(road) == expected.next_change(road)
     }
 
     for villager in Villager.all {
-      at = @errand(villager, now)?.to else villager.post
-      paces = F64(at.x - sound.from.x).hypot(F64(at.y - sound.from.y))
-      if paces > F64(sound.reach) or chain.last()?.who == villager { continue }
-      signal = nearest_known(villager, sound.call)
-      @doing[villager] = (signal, now)
-      @story.push((number, chain, signal))
-      if alarm_raised_by(signal) is some(alarm) {
-        queue.push(
-          (Sound { call: alarm.call, from: signal.to, reach: alarm.reach }, chain + [signal])
-        )
-      }
+      expect day.errands.of(villager)?.signal == expected.errand(villager)
+      expect day.errands.position(villager) == expected.place(villager)
     }
   }
+
+  expect day.strikes.map(chapter_of) == expected.story
 }
 
-test "a long day has the same disturbances, from the same causes, as in the model" (seed: Int) {
-  var day = Day(cast_bells(seed)), model = Model {}, rng = random.new(seed), count = 0
-  for _ in 0..60 {
-    moves = sure_moves(day)
-    move = moves[if rng.chance(0.5) { rng.below(4) } else { rng.below(moves.size) }]
-    if move is :strike(thing, strokes) {
-      count += 1
-      model.strike(count, thing.sound(day.tuning, strokes), day.time)
+// Without this, the test above would go on passing if its days never left the village.
+test "the long days make every kind of move, strike everything, and start every errand" {
+  var made = Set<Move>(), started = Set<Signal>(), refusals = 0
+  for seed in 0..20 {
+    var day = Day(cast_bells(seed))
+    for move in wander(day.tuning, seed, 300) {
+      if day.allows(move) { made.add(move) } else { refusals += 1 }
+      day.play(move)
+      for _, errand in day.errands.by_villager { started.add(errand.signal) }
     }
-
-    day.play(move)
   }
 
-  expect model.story == day.strikes.flat_map(strike => {
-    strike.disturbances().map(one => (one.strike, strike.chain_to(one.wave), one.signal))
-  })
+  expect made.has(:rest) and made.has(:stay_for_good) and refusals > 0
+  for stop in Stop.all { expect made.has(:walk(stop)) }
+  for thing in Thing.all {
+    expect any strokes in 1..=5 { made.has(:strike(thing, strokes)) }
+  }
+
+  expect Signal.all.filter(signal => not started.has(signal)) == []
 }

@@ -1,4 +1,6 @@
 import ./casting { cast_bells }
+import ./errands { Errand }
+import ./model { Model, chapter_of }
 
 fn in_quiet_valley(thing: Thing, strokes: Strokes) -> Strike {
   Strike(7, 360, thing, strokes, cast_bells(1), Errands {}, 420)
@@ -35,4 +37,20 @@ test "someone who changes their mind before their turn raises no alarm" {
 test "an alarm from an earlier strike isn't raised again" {
   errands = in_quiet_valley(:trough, 2).outcome()
   expect Strike(8, 370, :slab, 1, cast_bells(1), errands, 430).waves.size == 1
+}
+
+test "wherever people stand, each strike spreads as in the model" (seed: Int, busy: List<Signal>) {
+  tuning = cast_bells(seed)
+  errands = Errands {
+    by_villager: Map.of(busy, signal => (signal.who, Errand { signal, until: 420 })),
+  }
+
+  heard = Map.of(busy, signal => (signal.who, (signal, 350)))
+  for thing in Thing.all {
+    for strokes in 1..=5 {
+      var expected = Model { tuning, stop: thing.stop, heard }
+      expected.play(:strike(thing, strokes))
+      expect chapter_of(Strike(1, 360, thing, strokes, tuning, errands, 430)) == expected.story[0]
+    }
+  }
 }
