@@ -17,14 +17,16 @@ pub fn follow(tab: BrowserTab, buttons: [Str]) {
   }
 }
 
-// In this game the chord is C4 D4 D5 E5, and home is the chapel. The other bells are:
-// school C4 D4 C5 E5, hermitage A3 D4 C5 A5, tower C4 D4 A4 G5, and abbey G3 G4 D5 E5.
-pub fn open_known_game() -> BrowserTab {
+pub fn open_saved_game(save: Str) -> BrowserTab {
   tab = open_blank_tab()
-  tab.store(:local, "clapper", `{"seed": 1}`)
+  tab.store(:local, "clapper", save)
   tab.visit("/")
   tab
 }
+
+// In this game the chord is C4 D4 D5 E5, and home is the chapel. The other bells are:
+// school C4 D4 C5 E5, hermitage A3 D4 C5 A5, tower C4 D4 A4 G5, and abbey G3 G4 D5 E5.
+pub fn open_known_game() -> BrowserTab { open_saved_game(`{"seed": 1}`) }
 
 pub fn is_drawn_at(tab: BrowserTab, selector: Str, x: Int, y: Int) -> Bool {
   tab.attribute(css(selector), "style") is some(style) and style.contains("{x}px {y}px")

@@ -22,6 +22,7 @@ pub fn chapter_of(strike: Strike) -> Chapter {
     by_way_of: strike.chain_to(one.wave),
     is_renewed: strike.waves[one.wave].before.is_running(one.signal),
   })
+
   Chapter { time: strike.time, thing: strike.thing, strokes: strike.strokes, reactions }
 }
 
