@@ -1,4 +1,5 @@
 // Who is away on what errand, how a sound changes that, and what it does to the roads.
+import ./hearing { can_hear, whereabouts }
 import ./sounds { Sound }
 import ./valley { Point, Road }
 import ./villagers { Signal, Villager, road_closed_by, road_opened_by }
@@ -11,13 +12,21 @@ pub data Errands { by_villager: Map<Villager, Errand> = Map() }
 pub fn Errands.of(self, villager: Villager) -> Errand? { @by_villager.get(villager) }
 
 pub fn Errands.position(self, villager: Villager) -> Point {
+  claim result == whereabouts(villager, self)
+
   if @of(villager) is some(errand) { errand.signal.to } else { villager.post }
 }
 
-pub fn Errands.is_running(self, signal: Signal) -> Bool { @of(signal.who)?.signal == signal }
+pub fn Errands.is_running(self, signal: Signal) -> Bool {
+  claim result == (@by_villager.get(signal.who) is some(errand) and errand.signal == signal)
+
+  @of(signal.who)?.signal == signal
+}
 
 // Nobody is startled by their own alarm.
 pub fn Errands.notices(self, villager: Villager, sound: Sound) -> Bool {
+  claim result == can_hear(villager, sound, self)
+
   sound.reaches(@position(villager)) and sound.maker != villager
 }
 

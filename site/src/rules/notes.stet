@@ -25,7 +25,12 @@ pub data Chord { hum: Note, prime: Note, quint: Note, crown: Note }
   where hum.band == :hum and prime.band == :prime and quint.band == :quint and crown.band == :crown
 
 // The notes are in order, from the lowest.
-pub fn Chord.notes(self) -> List<Note> { [@hum, @prime, @quint, @crown] }
+pub fn Chord.notes(self) -> List<Note> {
+  claim result.size == 4
+  claim every i in 1..4 { Int(result[i - 1]) < Int(result[i]) }
+
+  [@hum, @prime, @quint, @crown]
+}
 
 pub fn Chord.note_in(self, band: Band) -> Note {
   claim result.band == band and @notes().has(result)

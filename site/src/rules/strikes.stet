@@ -1,6 +1,7 @@
 // A strike, and all that comes of it as villagers pass the word on.
 import ./bells { Tuning }
 import ./errands { Errands, reactions_to }
+import ./hearing { can_hear, is_closest }
 import ./notes { Note }
 import ./sounds { Sound, Strokes }
 import ./things { Thing }
@@ -20,11 +21,19 @@ pub type Wave {
   claim @reactions == reactions_to(@sound, @before)
   // Whoever reacts was within earshot, and goes on the very errand that's reported.
   claim every signal in @reactions {
-    @sound.reaches(@before.position(signal.who)) and @after.is_running(signal)
+    can_hear(signal.who, @sound, @before)
+      and is_closest(signal, @sound.call)
+      and @after.is_running(signal)
   }
-  // Nobody leaves what they were doing for a sound that they couldn't hear.
+  // All who can hear it react, and nobody else leaves what they were doing.
   claim every villager: Villager {
-    @sound.reaches(@before.position(villager)) or @after.of(villager) == @before.of(villager)
+    if can_hear(villager, @sound, @before) {
+      @after.by_villager.get(villager) is some(errand)
+        and errand.signal.who == villager
+        and @reactions.has(errand.signal)
+    } else {
+      @after.by_villager.get(villager) == @before.by_villager.get(villager)
+    }
   }
 
 fn Wave.new(sound: Sound, cause: Cause?, before: Errands, until: Int) -> Wave {

@@ -42,6 +42,7 @@ pub fn things_at(stop: Stop) -> List<Thing> { Thing.all.filter(thing => thing.st
 // The notes are in order, from the lowest.
 pub fn Thing.notes(self, tuning: Tuning) -> List<Note> {
   claim (result == tuning.memory.notes()) == (@tone == :bell(tuning.home))
+  claim every note in result { Int(result[0]) <= Int(note) }
 
   match @tone {
     :plain(pitch, overtone) => [pitch, overtone]
@@ -50,5 +51,10 @@ pub fn Thing.notes(self, tuning: Tuning) -> List<Note> {
 }
 
 pub fn Thing.sound(self, tuning: Tuning, strokes: Strokes) -> Sound {
+  // It goes out from where the thing is, with the strokes that were struck and its lowest note.
+  claim (result.from, result.reach, result.call.strokes) == (@stop.at, @reach, strokes)
+  claim result.maker is none and @notes(tuning).has(result.call.pitch)
+  claim every note in @notes(tuning) { Int(result.call.pitch) <= Int(note) }
+
   Sound { call: Call(@notes(tuning)[0], strokes), from: @stop.at, reach: @reach }
 }

@@ -1,4 +1,5 @@
 // The villagers, the signals that each one knows, and what they do on hearing them.
+import ./hearing { is_closest }
 import ./sounds { Call, Sound }
 import ./things { Timbre }
 import ./valley { Paces, Point, Road }
@@ -74,7 +75,7 @@ pub fn Villager.signals(self) -> List<Signal> { Signal.all.filter(signal => sign
 // What the villager takes a call to be.
 pub fn Villager.interpret(self, call: Call) -> Signal {
   // It's a signal that they know, none that they know is closer, and a tie goes to the first.
-  claim result.who == self
+  claim result.who == self and is_closest(result, call)
   claim every other: Signal {
     if other.who == self { call.distance(result.call) <= call.distance(other.call) }
   }
@@ -122,6 +123,12 @@ pub table alarm_raised_by(signal: Signal) -> Alarm? {
 
 // An alarm is sounded from the place that the errand leads to.
 pub fn Signal.alarm_sound(self) -> Sound? {
+  claim (result is none) == (alarm_raised_by(self) is none)
+  claim if result is some(sound) and alarm_raised_by(self) is some(raised) {
+    (sound.call, sound.reach, sound.from) == (raised.call, raised.reach, @to)
+      and sound.maker == @who
+  }
+
   alarm = try alarm_raised_by(self)
   Sound { call: alarm.call, from: @to, reach: alarm.reach, maker: @who }
 }
