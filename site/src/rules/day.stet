@@ -1,11 +1,12 @@
 // One game: where the clapper is, what it has struck, and the moves that it can make.
 import json { Json }
 import ./bells { Tuning }
-import ./errands { Errands }
+import ./errands { Errands, unfinished_at }
 import ./sounds { Strokes }
-import ./strikes { Strike }
+import ./strikes { Strike, is_accounted_for }
 import ./things { Thing }
 import ./valley { Stop, road_between }
+import ./villagers { Villager }
 
 // These are all in minutes.
 const dawn = 6 * 60
@@ -29,6 +30,16 @@ pub type Day {
       and strike.notes == strike.thing.notes(@tuning)
       and strike.waves[0].sound == strike.thing.sound(@tuning, strike.strokes)
   }
+  // Nobody is on an errand unless it's on record as their reaction to a strike in the last hour.
+  claim every villager: Villager {
+    if @errands.by_villager.get(villager) is some(errand) {
+      errand.signal.who == villager and @time < errand.until and any strike in @strikes {
+        errand.until == strike.time + 70
+          and any wave in strike.waves { wave.reactions.has(errand.signal) }
+      }
+    }
+  }
+  claim every strike in @strikes { strike.time + 10 <= @time }
   // Nobody ends up in the wrong bell.
   claim if @is_over {
     any strike in @strikes {
@@ -67,14 +78,41 @@ pub fn Day.play(edit self, move: Move) {
     @strikes.size == old @strikes.size
   }
 
+  // Only a hop moves the clapper, only staying ends the day, and each move takes its own time.
+  claim if (old self).allows(move) {
+    match move {
+      :walk(to) => @stop == to and @time == old @time + 10 and not @is_over
+      :strike(_, _) => @stop == old @stop and @time == old @time + 10 and not @is_over
+      :rest => @stop == old @stop and @time == old @time + 60 and not @is_over
+      :stay_for_good => @stop == old @stop and @time == old @time and @is_over
+    }
+  }
+
+  // A strike leaves everyone as its last wave did. Apart from that, errands only run out.
+  claim every villager: Villager {
+    if (old self).allows(move) and move is :strike(_, _) {
+      @strikes.last() is some(latest)
+        and is_accounted_for(villager, latest.waves, @time + 60)
+        and @errands.by_villager.get(villager)
+          == unfinished_at(@time, latest.waves[latest.waves.size - 1].after, villager)
+    } else {
+      @errands.by_villager.get(villager) == unfinished_at(@time, old @errands, villager)
+    }
+  }
+
+  // However bad the uproar, lying still sends everyone back to their post.
+  claim if move is :rest and not @is_over {
+    every villager: Villager { not @errands.by_villager.has(villager) }
+  }
+
   if not @allows(move) { return }
   match move {
     :walk(to) => {
       @stop = to
-      @pass_time(move_length)
+      pass_time(move_length, edit @time, edit @errands)
     }
     :strike(thing, strokes) => @strike(thing, strokes)
-    :rest => @pass_time(errand_length)
+    :rest => pass_time(errand_length, edit @time, edit @errands)
     :stay_for_good => @is_over = true
   }
 }
@@ -84,15 +122,18 @@ fn Day.strike(edit self, thing: Thing, strokes: Strokes) {
   strike = Strike(@strikes.size + 1, @time, thing, strokes, @tuning, @errands, until)
   @errands = strike.outcome()
   @strikes.push(strike)
-  @pass_time(move_length)
+  pass_time(move_length, edit @time, edit @errands)
 }
 
-fn Day.pass_time(edit self, minutes: Int) {
-  @time += minutes
-  @errands.finish_by(@time)
+// This takes just the fields, since a Day's claims don't hold in the middle of a move.
+fn pass_time(minutes: Int, edit time: Int, edit errands: Errands) {
+  time += minutes
+  errands.finish_by(time)
 }
 
 pub fn play_all(tuning: Tuning, moves: [Move]) -> Day {
+  claim identical(result.tuning, tuning)
+
   var day = Day(tuning)
   for move in moves { day.play(move) }
 

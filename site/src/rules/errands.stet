@@ -74,7 +74,19 @@ pub fn reactions_to(sound: Sound, errands: Errands) -> List<Signal> {
   errands.within_earshot(sound).map(villager => villager.interpret(sound.call))
 }
 
+pub spec fn unfinished_at(time: Int, errands: Errands, villager: Villager) -> Errand? {
+  if errands.by_villager.get(villager) is some(errand) and time < errand.until {
+    errand
+  } else {
+    none
+  }
+}
+
 pub fn Errands.finish_by(edit self, time: Int) {
+  claim every villager: Villager {
+    @by_villager.get(villager) == unfinished_at(time, old self, villager)
+  }
+
   @by_villager.retain((_, errand) => errand.until > time)
 }
 

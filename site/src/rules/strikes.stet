@@ -63,6 +63,20 @@ spec fn follows_from_earlier(waves: [Wave], i: Int) -> Bool {
     and cause.signal.alarm_sound() == waves[i].sound
 }
 
+// After these waves, a villager who could hear none of them is as they were. Anyone else is on the
+// errand of one of the reactions, `until` the given time.
+pub spec fn is_accounted_for(villager: Villager, waves: [Wave], until: Int) -> Bool {
+  outcome = waves[waves.size - 1].after.by_villager.get(villager)
+  if any wave in waves { can_hear(villager, wave.sound, wave.before) } {
+    outcome is some(errand)
+      and errand.signal.who == villager
+      and errand.until == until
+      and any wave in waves { wave.reactions.has(errand.signal) }
+  } else {
+    outcome == waves[0].before.by_villager.get(villager)
+  }
+}
+
 // `errands` are those under way beforehand, and the new ones last `until` the given time.
 pub fn Strike.new(
   number: Int,
@@ -75,7 +89,9 @@ pub fn Strike.new(
 ) -> Strike {
   claim (result.number, result.time, result.thing, result.strokes) == (number, time, thing, strokes)
   claim result.notes == thing.notes(tuning)
-  claim result.waves[0].sound == thing.sound(tuning, strokes) and result.waves[0].before == errands
+  claim result.waves[0].sound == thing.sound(tuning, strokes)
+    and identical(result.waves[0].before, errands)
+  claim every villager: Villager { is_accounted_for(villager, result.waves, until) }
 
   var waves: List<Wave> = [Wave(thing.sound(tuning, strokes), none, errands, until)]
   while next_alarm(waves) is some((cause, sound)) {
