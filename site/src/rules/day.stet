@@ -5,7 +5,7 @@ import ./errands { Errands, unfinished_at }
 import ./sounds { Strokes }
 import ./strikes { Strike, is_accounted_for }
 import ./things { Thing }
-import ./valley { Stop, road_between }
+import ./valley { Road, Stop, road_between }
 import ./villagers { Villager }
 
 // These are all in minutes.
@@ -54,6 +54,17 @@ fn has_rung_true(strikes: [Strike], stop: Stop, tuning: Tuning) -> Bool {
 }
 
 pub fn Day.allows(self, move: Move) -> Bool {
+  spec is_possible = match move {
+    :walk(to) => any road: Road { road_between(@stop, to) == road and @errands.is_open(road) }
+    :strike(thing, _) => thing.stop == @stop
+    :rest => true
+    :stay_for_good => any strike in @strikes {
+      strike.thing.stop == @stop and strike.notes == @tuning.memory.notes()
+    }
+  }
+
+  claim result == (is_possible and not @is_over)
+
   if @is_over { return false }
   match move {
     :walk(to) => road_between(@stop, to) is some(road) and @errands.is_open(road)

@@ -101,7 +101,13 @@ pub fn Errands.clears(self, road: Road) -> Bool {
     or Signal.all.any(signal => road_opened_by(signal) == road and @is_running(signal))
 }
 
-pub fn Errands.is_open(self, road: Road) -> Bool { @clears(road) and @blocking(road) is none }
+pub fn Errands.is_open(self, road: Road) -> Bool {
+  spec is_opened = any signal: Signal { road_opened_by(signal) == road and @is_running(signal) }
+  spec is_blocked = any signal: Signal { road_closed_by(signal) == road and @is_running(signal) }
+  claim result == ((road.obstacle is none or is_opened) and not is_blocked)
+
+  @clears(road) and @blocking(road) is none
+}
 
 // When a road will next open or shut if nothing more is struck, or none if it never will.
 pub fn Errands.next_change(self, road: Road) -> Int? {

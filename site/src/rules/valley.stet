@@ -51,5 +51,10 @@ pub fn Road.other_end(self, stop: Stop) -> Stop? {
 }
 
 pub fn road_between(here: Stop, there: Stop) -> Road? {
+  claim every road: Road {
+    (result == road)
+      == ((road.from, road.to) == (here, there) or (road.from, road.to) == (there, here))
+  }
+
   Road.all.first_where(road => road.other_end(here) == there)
 }
