@@ -37,6 +37,11 @@ pub type Wave {
   }
 
 fn Wave.new(sound: Sound, cause: Cause?, before: Errands, until: Int) -> Wave {
+  claim result.sound == sound and result.cause == cause and identical(result.before, before)
+  claim every signal in result.reactions {
+    result.after.by_villager.get(signal.who)?.until == until
+  }
+
   var after = before
   reactions = after.hear(sound, until)
   Wave { sound, cause, before, reactions, after }
@@ -53,6 +58,10 @@ pub type Strike {
   // The first wave is the strike itself, and every other leads back to it.
   claim @waves.size >= 1 and @waves[0].cause is none
   claim every i in 1..@waves.size { follows_from_earlier(@waves, i) }
+  // Nobody passes the word on twice.
+  claim every i in 0..@waves.size {
+    if @waves[i].cause is some(cause) { not has_cried(cause.signal.who, @waves[..i]) }
+  }
   // Each wave finds the villagers where the last one left them.
   claim every i in 1..@waves.size { identical(@waves[i].before, @waves[i - 1].after) }
 
@@ -61,6 +70,42 @@ spec fn follows_from_earlier(waves: [Wave], i: Int) -> Bool {
     and cause.wave < i
     and waves[cause.wave].reactions.has(cause.signal)
     and cause.signal.alarm_sound() == waves[i].sound
+    and waves[i].before.is_running(cause.signal)
+}
+
+spec fn has_cried(villager: Villager, waves: [Wave]) -> Bool {
+  any wave in waves { wave.cause is some(cause) and cause.signal.who == villager }
+}
+
+spec fn turns_left(waves: [Wave]) -> Int {
+  Villager.all.count(villager => not has_cried(villager, waves))
+}
+
+proof fn alarm_takes_a_turn(earlier: [Wave], later: [Wave], crier: Villager) {
+  require not has_cried(crier, earlier)
+  require every one: Villager {
+    has_cried(one, later) == (one == crier or has_cried(one, earlier))
+  }
+
+  claim 0 <= turns_left(later) < turns_left(earlier)
+
+  count_differs_at(
+    Villager.all,
+    Int(crier),
+    one => not has_cried(one, earlier),
+    one => not has_cried(one, later),
+  )
+}
+
+// Everyone who was roused to raise an alarm has either had their turn or changed their mind.
+spec fn is_settled(waves: [Wave]) -> Bool {
+  every wave in waves {
+    every signal in wave.reactions {
+      signal.alarm_sound() is none
+        or has_cried(signal.who, waves)
+        or not waves[waves.size - 1].after.is_running(signal)
+    }
+  }
 }
 
 // After these waves, a villager who could hear none of them is as they were. Anyone else is on the
@@ -92,10 +137,17 @@ pub fn Strike.new(
   claim result.waves[0].sound == thing.sound(tuning, strokes)
     and identical(result.waves[0].before, errands)
   claim every villager: Villager { is_accounted_for(villager, result.waves, until) }
+  claim is_settled(result.waves)
+  claim terminates
 
   var waves: List<Wave> = [Wave(thing.sound(tuning, strokes), none, errands, until)]
   while next_alarm(waves) is some((cause, sound)) {
+    invariant every villager: Villager { is_accounted_for(villager, waves, until) }
+    decreases turns_left(waves)
+
+    spec earlier = waves
     waves.push(Wave(sound, cause, waves[waves.size - 1].after, until))
+    proof alarm_takes_a_turn(earlier, waves, cause.signal.who)
   }
 
   Strike { number, time, thing, strokes, notes: thing.notes(tuning), waves }
@@ -108,6 +160,10 @@ fn next_alarm(waves: [Wave]) -> (Cause, Sound)? {
     cause.wave < waves.size
       and waves[cause.wave].reactions.has(cause.signal)
       and cause.signal.alarm_sound() == sound
+      and waves[waves.size - 1].after.is_running(cause.signal)
+      and not has_cried(cause.signal.who, waves)
+  } else {
+    is_settled(waves)
   }
 
   latest = try waves.last()
@@ -144,6 +200,9 @@ pub fn Strike.disturbances(self) -> List<Disturbance> {
     }
   }
 
+  claim result.size == @waves.sum(wave => wave.reactions.size)
+  claim every i in 1..result.size { result[i - 1].wave <= result[i].wave }
+
   var found = List<Disturbance>()
   for wave in 0..@waves.size {
     found.append(@waves[wave].reactions.map(signal => Disturbance {
@@ -158,6 +217,18 @@ pub fn Strike.disturbances(self) -> List<Disturbance> {
 
 // The signals whose alarms carried this strike as far as a wave, earliest first.
 pub fn Strike.chain_to(self, wave: Size) -> List<Signal> {
+  // It begins with someone who heard the strike itself, each of the rest heard the one before, and
+  // the last of them made this wave.
+  claim result.is_empty() == (wave == 0)
+  claim if result.first() is some(first) { @waves[0].reactions.has(first) }
+  claim every i in 1..result.size {
+    any link in @waves {
+      link.cause?.signal == result[i - 1] and link.reactions.has(result[i])
+    }
+  }
+
+  claim result.last() == @waves[wave].cause?.signal
+
   cause = @waves[wave].cause else return []
   @chain_to(cause.wave) + [cause.signal]
 }
