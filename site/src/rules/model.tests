@@ -13,7 +13,8 @@ import ./villagers { Signal, Villager, alarm_raised_by, road_closed_by, road_ope
 // `by_way_of` has the signals whose alarms carried the strike to this villager.
 pub data Reaction { signal: Signal, by_way_of: List<Signal>, is_renewed: Bool }
 
-pub data Chapter { time: Int, thing: Thing, strokes: Strokes, reactions: List<Reaction> }
+// `cries` has the signals whose alarms were raised, whether or not anyone heard them.
+pub data Chapter { time: Int, thing: Thing, strokes: Strokes, reactions: List<Reaction>, cries: List<Signal> }
 
 // What the real rules made of a strike, in the form that the model tells it.
 pub fn chapter_of(strike: Strike) -> Chapter {
@@ -23,7 +24,8 @@ pub fn chapter_of(strike: Strike) -> Chapter {
     is_renewed: strike.waves[one.wave].before.is_running(one.signal),
   })
 
-  Chapter { time: strike.time, thing: strike.thing, strokes: strike.strokes, reactions }
+  cries = strike.waves.filter_map(wave => wave.cause?.signal)
+  Chapter { time: strike.time, thing: strike.thing, strokes: strike.strokes, reactions, cries }
 }
 
 // `heard` has the signal that each villager last acted on, and when.
@@ -93,14 +95,15 @@ fn nearest_known(villager: Villager, call: Call) -> Signal {
   panic("no signal is near")
 }
 
-fn Model.spread(edit self, first: Sound) -> List<Reaction> {
-  var queue: List<(Sound, List<Signal>)> = [(first, [])], criers = Set<Villager>()
-  var reactions = List<Reaction>()
+fn Model.strike(edit self, thing: Thing, strokes: Strokes) {
+  first = Sound { call: Call(@pitch(thing), strokes), from: @stop.at, reach: thing.reach }
+  var queue: List<(Sound, List<Signal>)> = [(first, [])]
+  var reactions = List<Reaction>(), cries = List<Signal>()
   while not queue.is_empty() {
     (sound, by_way_of) = queue.remove(0)
     if by_way_of.last() is some(cause) {
-      if criers.has(cause.who) or @errand(cause.who) != cause { continue }
-      criers.add(cause.who)
+      if cries.any(cry => cry.who == cause.who) or @errand(cause.who) != cause { continue }
+      cries.push(cause)
     }
 
     for villager in Villager.all {
@@ -117,7 +120,7 @@ fn Model.spread(edit self, first: Sound) -> List<Reaction> {
     }
   }
 
-  reactions
+  @story.push(Chapter { time: @time, thing, strokes, reactions, cries })
 }
 
 pub fn Model.play(edit self, move: Move) {
@@ -128,14 +131,19 @@ pub fn Model.play(edit self, move: Move) {
       @time += 10
     }
     :strike(thing, strokes) => if thing.stop == @stop {
-      sound = Sound { call: Call(@pitch(thing), strokes), from: @stop.at, reach: thing.reach }
-      reactions = @spread(sound)
-      @story.push(Chapter { time: @time, thing, strokes, reactions })
+      @strike(thing, strokes)
       @time += 10
     }
     :rest => @time += 60
     :stay_for_good => @is_over = @is_home()
   }
+}
+
+pub fn model_after(tuning: Tuning, moves: [Move]) -> Model {
+  var model = Model { tuning }
+  for move in moves { model.play(move) }
+
+  model
 }
 
 // Mostly strikes what's here, and hops toward the stops that it has seen least. Now and then it

@@ -1,6 +1,14 @@
+import json
 import test_tabs { BrowserTab, css, wait }
 import ../audio/speaker { Speaker }
-import ../helpers { SilentSpeaker, follow, is_drawn_at, open_known_game }
+import ../helpers { SilentSpeaker, follow, is_drawn_at, open_known_game, open_saved_game }
+import ../rules/casting { cast_bells }
+import ../rules/day { Move, play_all }
+import ../rules/model { model_after, wander }
+import ../rules/notes { Note }
+import ../rules/things { Timbre }
+import ../rules/villagers { alarm_raised_by }
+import ../words/ending { expected_account, expected_blame, expected_headline }
 
 with test_tabs, Speaker = SilentSpeaker {}
 
@@ -60,6 +68,54 @@ test "the ending adds up the day, outlasts a reload, and can be copied" {
   for line in tab.texts(css(".epilogue, .chapter p, .chapter small")) {
     expect copied.contains(line)
   }
+}
+
+fn open_day(seed: Int, moves: List<Move>) -> BrowserTab {
+  open_saved_game("\{\"seed\":{seed},\"moves\":{json.encode(moves)}\}")
+}
+
+// Each of these seeds wanders home to a different bell.
+const wandering_seeds = [24, 19, 13, 10, 0]
+
+test "the ending of a long day is the model's, on the page and when it's copied" {
+  set_time_limit(120s)
+  seed = each(wandering_seeds)
+  tuning = cast_bells(seed)
+  moves = wander(tuning, seed, 200)
+  story = model_after(tuning, moves).story
+  var expected = List<Text>()
+  for i, chapter in story {
+    expected.push("Strike {i + 1} · {clock_time(chapter.time)} {expected_headline(chapter)}")
+    if chapter.reactions.is_empty() { expected.push("Nobody heard it.") }
+    for reaction in chapter.reactions {
+      expected.extend([expected_account(reaction), expected_blame(i + 1, reaction)])
+    }
+  }
+
+  tab = open_day(seed, moves)
+  expect tab.texts(css(".chapter h3, .chapter p, .chapter small")) == expected
+  tab.click("Copy the tale")
+  expect tab.copied() == tale(play_all(tuning, moves))
+}
+
+test "a replay sounds each strike and each alarm, in order, with its own notes and strokes" {
+  set_time_limit(120s)
+  seed = wandering_seeds[2]
+  tuning = cast_bells(seed)
+  moves = wander(tuning, seed, 200)
+  var expected = List<(List<Note>, Timbre, Int)>()
+  for chapter in model_after(tuning, moves).story {
+    expected.push((chapter.thing.notes(tuning), chapter.thing.timbre, chapter.strokes))
+    for alarm in chapter.cries.filter_map(alarm_raised_by) {
+      expected.push(([alarm.call.pitch], alarm.timbre, alarm.call.strokes))
+    }
+  }
+
+  tab = open_day(seed, moves)
+  tab.click("Replay the day")
+  wait(10m)
+  cues = Speaker.play.calls.map(call => call.args.cue)
+  expect cues.map(cue => (cue.notes, cue.timbre, Int(cue.strokes))) == expected
 }
 
 test "the true bell is played with the same notes and timbre as the memory" {

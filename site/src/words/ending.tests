@@ -1,0 +1,90 @@
+import ../rules/casting { cast_bells }
+import ../rules/day { play_all }
+import ../rules/model { Chapter, Reaction, model_after, wander }
+import ../rules/villagers { alarm_raised_by }
+import ./lines { deed }
+
+// These put the model's day into words, with none of chronicle.stet's code.
+
+fn alarm_names(reaction: Reaction) -> List<Text> {
+  reaction.by_way_of.map(signal => "{signal.who.label}'s {alarm_raised_by(signal)?.name else "?"}")
+}
+
+pub fn expected_headline(chapter: Chapter) -> Text {
+  counts = ["One stroke", "Two strokes", "Three strokes", "Four strokes", "Five strokes"]
+  "{counts[chapter.strokes - 1]} on the {chapter.thing.label}"
+}
+
+pub fn expected_account(reaction: Reaction) -> Text {
+  (who, meaning) = (reaction.signal.who.label, reaction.signal.meaning.label)
+  heard = alarm_names(reaction).last() else "it"
+  if reaction.is_renewed {
+    return "{who} heard {heard}, and was surer than ever of {meaning}."
+  }
+
+  "{who} took {heard} for {meaning}, and {deed(reaction.signal)}."
+}
+
+pub fn expected_blame(number: Int, reaction: Reaction) -> Text {
+  var names = alarm_names(reaction)
+  last = names.pop() else return "Begun by strike {number}"
+  if names.is_empty() { return "Begun by strike {number}, by way of {last}" }
+  "Begun by strike {number}, by way of {names.join(", ")} and {last}"
+}
+
+test "the tale sets each disturbance beside its own strike and alarms" (seed: Int) {
+  tuning = cast_bells(seed)
+  moves = wander(tuning, seed, 200)
+  story = model_after(tuning, moves).story
+  told = tale(play_all(tuning, moves))
+
+  // The title and the summing up come first.
+  paragraphs = told.split_text("\n\n").list()
+  expect paragraphs.size == 2 + story.size
+  for i, chapter in story {
+    var lines: List<Text> = [
+      "Strike {i + 1}, {clock_time(chapter.time)}: {expected_headline(chapter)}",
+    ]
+    for reaction in chapter.reactions {
+      lines.push("- {expected_account(reaction)} ({expected_blame(i + 1, reaction)})")
+    }
+
+    if lines.size == 1 { lines.push("Nobody heard it.") }
+    expect paragraphs[2 + i] == lines.join("\n")
+  }
+}
+
+test "a short day's tale, word for word" {
+  day = play_all(cast_bells(1), [
+    :walk(:forge), :strike(:barrel, 1), :rest, :walk(:inn), :strike(:copper_pan, 4), :walk(:mill),
+    :strike(:wheel, 1), :walk(:chapel), :strike(:chapel_bell, 5), :stay_for_good,
+  ])
+  expect tale(day) == """
+    A Clapper Without a Bell
+
+    At 8:20 am the chapel bell had its tongue back, and the valley had some explaining to do.
+    There were reports of 5 dinners, 2 weddings, 3 floods, 1 wolf, 2 storms and 1 funeral. It was all you. Wren, Pike and Sister Agnes had a quiet day.
+
+    Strike 1, 6:10 am: One stroke on the water barrel
+    - Marta took it for a funeral, and {deed(:marta_funeral)}. (Begun by strike 1)
+    - Bram took it for dinner, and {deed(:bram_dinner)}. (Begun by strike 1)
+    - Tam took it for a storm, and {deed(:tam_storm)}. (Begun by strike 1)
+    - Marta took Tam's horn for dinner, and {deed(:marta_dinner)}. (Begun by strike 1, by way of Tam's horn)
+    - Miss Quill took Tam's horn for a storm, and {deed(:quill_storm)}. (Begun by strike 1, by way of Tam's horn)
+    - Old Ives took Tam's horn for dinner, and {deed(:ives_dinner)}. (Begun by strike 1, by way of Tam's horn)
+    - Bram heard Marta's gong, and was surer than ever of dinner. (Begun by strike 1, by way of Tam's horn and Marta's gong)
+    - Osk took Marta's gong for a flood, and {deed(:osk_flood)}. (Begun by strike 1, by way of Tam's horn and Marta's gong)
+
+    Strike 2, 7:30 am: Four strokes on the copper pan
+    - Marta took it for a wedding, and {deed(:marta_wedding)}. (Begun by strike 2)
+    - Osk took it for a wedding, and {deed(:osk_wedding)}. (Begun by strike 2)
+    - Tam took it for a wolf, and {deed(:tam_wolf)}. (Begun by strike 2)
+
+    Strike 3, 7:50 am: One stroke on the mill wheel
+    - Osk took it for dinner, and {deed(:osk_dinner)}. (Begun by strike 3)
+    - Hob took it for a flood, and {deed(:hob_flood)}. (Begun by strike 3)
+
+    Strike 4, 8:10 am: Five strokes on the chapel bell
+    - Hob heard it, and was surer than ever of a flood. (Begun by strike 4)
+    """
+}
