@@ -23,8 +23,14 @@ pub port Speaker {
   hush()
 }
 
-// All sounds go in at `input`, and leave by `output` with an echo from the hills.
-data Mixer { context: AudioContext, input: GainNode, output: GainNode }
+// All sounds go in at `input`, and leave by `output` with an echo from the hills. `ringing` has
+// the volume control of the latest cue for each set of notes.
+data Mixer {
+  context: AudioContext,
+  input: GainNode,
+  output: GainNode,
+  ringing: Map<List<Note>, GainNode> = Map(),
+}
 
 fn Mixer.new(context: AudioContext) -> Mixer {
   (input, output) = (GainNode(context, gain: 0.7), GainNode(context))
@@ -43,7 +49,12 @@ fn Mixer.new(context: AudioContext) -> Mixer {
   Mixer { context, input, output }
 }
 
-fn Mixer.play(self, cue: Cue) {
+// To stop short would make a click.
+fn damp(node: GainNode, time: F64) { node.gain.set_target_at_time(0, time, 0.02) }
+
+// Each stroke damps the one before it. If they rang together, a note that came back out of phase
+// would cancel itself, and drop out of the chord.
+fn Mixer.play(edit self, cue: Cue) {
   samples = synth.render(cue.notes, cue.timbre)
   buffer = @context.create_buffer(1, samples.size, synth.sample_rate)
   buffer.copy_to_channel(samples, 0)
@@ -53,10 +64,17 @@ fn Mixer.play(self, cue: Cue) {
   panner.connect(@input)
 
   now = @context.current_time
+  if @ringing.get(cue.notes) is some(earlier) { damp(earlier, now) }
+  @ringing[cue.notes] = volume
+
+  gap = F64(stroke_gap.ms()) / 1000.0
   for stroke in 0..cue.strokes {
-    source = AudioBufferSourceNode(@context, buffer: buffer)
-    source.connect(volume)
-    source.start(now + F64((stroke_gap * stroke).ms()) / 1000.0)
+    start = now + gap * F64(stroke)
+    (source, damper) = (AudioBufferSourceNode(@context, buffer: buffer), GainNode(@context))
+    source.connect(damper)
+    damper.connect(volume)
+    source.start(start)
+    if stroke + 1 < cue.strokes { damp(damper, start + gap) }
   }
 }
 
@@ -72,16 +90,15 @@ var mixer: Mixer? = none
 
 fn play_aloud(cue: Cue) {
   if @mixer is none and window.supports("AudioContext") { @mixer = Mixer(AudioContext()) }
-  current = @mixer else return
+  edit current = @mixer else return
   if current.context.state != :running { wake(current.context) }
   current.play(cue)
 }
 
-// To stop short would make a click.
 action fade_out(retired: Mixer) {
   overlap if running
 
-  retired.output.gain.set_target_at_time(0, retired.context.current_time, 0.02)
+  damp(retired.output, retired.context.current_time)
   await sleep(300ms)
   retired.output.disconnect()
 }

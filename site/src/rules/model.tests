@@ -14,7 +14,13 @@ import ./villagers { Signal, Villager, alarm_raised_by, road_closed_by, road_ope
 pub data Reaction { signal: Signal, by_way_of: List<Signal>, is_renewed: Bool }
 
 // `cries` has the signals whose alarms were raised, whether or not anyone heard them.
-pub data Chapter { time: Int, thing: Thing, strokes: Strokes, reactions: List<Reaction>, cries: List<Signal> }
+pub data Chapter {
+  time: Int,
+  thing: Thing,
+  strokes: Strokes,
+  reactions: List<Reaction>,
+  cries: List<Signal>,
+}
 
 // What the real rules made of a strike, in the form that the model tells it.
 pub fn chapter_of(strike: Strike) -> Chapter {
