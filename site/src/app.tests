@@ -1,6 +1,9 @@
 import test_tabs { BrowserTab, css, in_row, open_blank_tab, open_tab, wait }
 import ./audio/speaker { Cue }
-import ./helpers { SilentSpeaker, follow, is_drawn_at, open_known_game }
+import ./helpers { SilentSpeaker, follow, is_drawn_at, open_known_game, open_saved_game }
+import ./rules/casting { cast_bells }
+import ./rules/model { Model, wander }
+import ./words/ending { expected_account, expected_headline }
 
 with test_tabs
 
@@ -241,4 +244,37 @@ test "the map draws people where the rules have them, and the sky follows the cl
   expect tab.count(css(".shade.dawn")) == 1
   for _ in 0..15 { tab.click("Lie still for an hour") }
   expect tab.count(css(".shade.night")) == 1
+}
+
+test "all day long, the page shows the model's hearers, news and roads"
+    with Speaker = SilentSpeaker {} {
+  set_time_limit(120s)
+  seed = each(13, 6)
+  tab = open_saved_game("\{\"seed\":{seed}\}")
+  var expected = Model { tuning: cast_bells(seed) }
+  for move in wander(expected.tuning, seed, 100) {
+    earlier = expected.time
+    expected.play(move)
+
+    // The page has no button for a move that isn't allowed.
+    if expected.time == earlier { continue }
+    if move is :strike(thing, _) and expected.story.last() is some(chapter) {
+      hearers = chapter.reactions.filter(reaction => reaction.by_way_of.is_empty())
+      card = ".things li:has([aria-label='One stroke on the {thing.label}'])"
+      expect tab.texts(css("{card} .hearers button"))
+        == hearers.map(one => Text(one.signal.who.label))
+      follow(tab, [expected_headline(chapter)])
+      expect tab.texts(css(".reactions li")) == chapter.reactions.map(expected_account)
+    } else {
+      tab.click(if move is :walk(to) { "Hop to the {to.label}" } else { "Lie still for an hour" })
+    }
+
+    expect tab.texts(css("#here, .clock"))
+      == ["The {expected.stop.label}", clock_time(expected.time)]
+    expect tab.texts(css(".roads button:not([disabled])"))
+      == expected.exits().map(stop => Text(stop.label))
+  }
+
+  tab.click("Stay for good")
+  expect tab.count(css(".chapter")) == expected.story.size
 }

@@ -68,7 +68,7 @@ pub fn Model.next_change(self, road: Road) -> Int? {
   none
 }
 
-fn Model.exits(self) -> List<Stop> {
+pub fn Model.exits(self) -> List<Stop> {
   @open_roads().filter_map(road => {
     if road.from == @stop { some(road.to) } else if road.to == @stop { road.from } else { none }
   })
