@@ -52,6 +52,12 @@ class Listening(unittest.TestCase):
         sound = site.record({"seed": 21, "moves": TO_THE_CHAPEL}, clicks, 3)
         self.assert_heard(sound, CHORDS[21], 4)
 
+    def test_the_memory_is_fainter_than_the_bell(self):
+        save = {"seed": 1, "moves": TO_THE_CHAPEL}
+        memory, _ = site.record(save, [(0.4, "Remember it")], 1)
+        bell, _ = site.record(save, [(0.4, "One stroke on the chapel bell")], 1)
+        self.assertLess(peak(memory), 0.8 * peak(bell))
+
     def test_the_homecoming_sounds_the_chord(self):
         save = {"seed": 1, "moves": TO_THE_CHAPEL + [{"strike": ["chapel_bell", 1]}]}
         self.assert_heard(site.record(save, [(0.4, "Stay for good")], 2), CHORDS[1], 1)
