@@ -54,6 +54,24 @@ test "the tale sets each disturbance beside its own strike and alarms" (seed: In
   }
 }
 
+test "someone who's distracted before their turn isn't said to have raised an alarm" {
+  // Hob's rattle sends Sister Agnes off to a wedding before she can ring for dinner.
+  day = play_all(cast_bells(1), [
+    :walk(:inn), :strike(:copper_pan, 4), :walk(:mill), :walk(:quarry), :strike(:crowbar, 1),
+  ])
+  expect tale(day).lines().filter(line => line.starts_with("- Sister Agnes")) == [
+    "- Sister Agnes took it for dinner, but didn't get to pass the word on. (Begun by strike 2)",
+    "- Sister Agnes took Hob's rattle for a wedding, and {deed(:agnes_wedding)}. "
+      + "(Begun by strike 2, by way of Hob's rattle)",
+  ]
+}
+
+test "an alarm that's raised again is told, even if nobody hears it" {
+  day = play_all(cast_bells(1), [:walk(:inn), :strike(:soup_pot, 5), :strike(:soup_pot, 5)])
+  expect tale(day).lines().last()
+    == "- Marta heard it, was surer than ever of dinner, and sounded the gong again. (Begun by strike 2)"
+}
+
 test "a short day's tale, word for word" {
   day = play_all(cast_bells(1), [
     :walk(:forge), :strike(:barrel, 1), :rest, :walk(:inn), :strike(:copper_pan, 4), :walk(:mill),
