@@ -54,6 +54,20 @@ test "the tale sets each disturbance beside its own strike and alarms" (seed: In
   }
 }
 
+test "the ending has people use their alarms just when those really sounded" (seed: Int) {
+  tuning = cast_bells(seed)
+  moves = wander(tuning, seed, 200)
+  story = model_after(tuning, moves).story
+  for i, strike in play_all(tuning, moves).strikes {
+    // Nobody hears their own alarm, so an account names it only to say that they raised it.
+    told = strike.disturbances().filter(one => {
+      alarm_raised_by(one.signal) is some(alarm) and account(strike, one).contains(alarm.name)
+    })
+
+    expect told.map(one => one.signal) == story[i].cries
+  }
+}
+
 test "someone who's distracted before their turn isn't said to have raised an alarm" {
   // Hob's rattle sends Sister Agnes off to a wedding before she can ring for dinner.
   day = play_all(cast_bells(1), [
