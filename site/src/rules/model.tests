@@ -11,7 +11,12 @@ import ./valley { Point, Road, Stop }
 import ./villagers { Signal, Villager, alarm_raised_by, road_closed_by, road_opened_by }
 
 // `by_way_of` has the signals whose alarms carried the strike to this villager.
-pub data Reaction { signal: Signal, by_way_of: List<Signal>, is_renewed: Bool }
+pub data Reaction {
+  signal: Signal,
+  by_way_of: List<Signal>,
+  is_renewed: Bool,
+  is_passed_on: Bool = false,
+}
 
 // `cries` has the signals whose alarms were raised, whether or not anyone heard them.
 pub data Chapter {
@@ -28,6 +33,7 @@ pub fn chapter_of(strike: Strike) -> Chapter {
     signal: one.signal,
     by_way_of: strike.chain_to(one.wave),
     is_renewed: strike.waves[one.wave].before.is_running(one.signal),
+    is_passed_on: strike.is_passed_on(one),
   })
 
   cries = strike.waves.filter_map(wave => wave.cause?.signal)
@@ -103,13 +109,19 @@ fn nearest_known(villager: Villager, call: Call) -> Signal {
 
 fn Model.strike(edit self, thing: Thing, strokes: Strokes) {
   first = Sound { call: Call(@pitch(thing), strokes), from: @stop.at, reach: thing.reach }
-  var queue: List<(Sound, List<Signal>)> = [(first, [])]
+
+  // An alarm waits with the index of the reaction that it's to come from.
+  var queue: List<(Sound, Int?)> = [(first, none)]
   var reactions = List<Reaction>(), cries = List<Signal>()
   while not queue.is_empty() {
-    (sound, by_way_of) = queue.remove(0)
-    if by_way_of.last() is some(cause) {
+    (sound, rousing) = queue.remove(0)
+    var by_way_of = List<Signal>()
+    if rousing is some(index) {
+      cause = reactions[index].signal
       if cries.any(cry => cry.who == cause.who) or @errand(cause.who) != cause { continue }
       cries.push(cause)
+      reactions[index].is_passed_on = true
+      by_way_of = reactions[index].by_way_of + [cause]
     }
 
     for villager in Villager.all {
@@ -121,7 +133,7 @@ fn Model.strike(edit self, thing: Thing, strokes: Strokes) {
       @heard[villager] = (signal, @time)
       if alarm_raised_by(signal) is some(alarm) {
         cry = Sound { call: alarm.call, from: signal.to, reach: alarm.reach }
-        queue.push((cry, by_way_of + [signal]))
+        queue.push((cry, reactions.size - 1))
       }
     }
   }

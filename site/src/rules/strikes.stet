@@ -215,6 +215,11 @@ pub fn Strike.disturbances(self) -> List<Disturbance> {
   found
 }
 
+// Whether this reaction went on to raise an alarm.
+pub fn Strike.is_passed_on(self, disturbance: Disturbance) -> Bool {
+  @waves.any(wave => wave.cause == Cause { wave: disturbance.wave, signal: disturbance.signal })
+}
+
 // The signals whose alarms carried this strike as far as a wave, earliest first.
 pub fn Strike.chain_to(self, wave: Size) -> List<Signal> {
   // It begins with someone who heard the strike itself, each of the rest heard the one before, and

@@ -24,11 +24,24 @@ fn whose_alarm(signal: Signal) -> Text {
 pub fn account(strike: Strike, disturbance: Disturbance) -> Text {
   (wave, signal) = (strike.waves[disturbance.wave], disturbance.signal)
   sound = if wave.cause is some(cause) { whose_alarm(cause.signal) } else { "it" }
-  if wave.before.is_running(signal) {
-    return "{signal.who.label} heard {sound}, and was surer than ever of {signal.meaning.label}."
+  (who, meaning) = (signal.who.label, signal.meaning.label)
+  is_renewed = wave.before.is_running(signal)
+  if alarm_raised_by(signal) is some(alarm) {
+    if is_renewed and strike.is_passed_on(disturbance) {
+      return "{who} heard {sound}, was surer than ever of {meaning}, and sounded the {alarm.name} again."
+    }
+
+    // The deed would say that they had raised it.
+    if not is_renewed and not strike.is_passed_on(disturbance) {
+      return "{who} took {sound} for {meaning}, but didn't get to pass the word on."
+    }
   }
 
-  "{signal.who.label} took {sound} for {signal.meaning.label}, and {deed(signal)}."
+  if is_renewed {
+    return "{who} heard {sound}, and was surer than ever of {meaning}."
+  }
+
+  "{who} took {sound} for {meaning}, and {deed(signal)}."
 }
 
 pub fn blame(strike: Strike, disturbance: Disturbance) -> Text {

@@ -18,11 +18,14 @@ pub fn expected_headline(chapter: Chapter) -> Text {
 pub fn expected_account(reaction: Reaction) -> Text {
   (who, meaning) = (reaction.signal.who.label, reaction.signal.meaning.label)
   heard = alarm_names(reaction).last() else "it"
-  if reaction.is_renewed {
-    return "{who} heard {heard}, and was surer than ever of {meaning}."
+  match (reaction.is_renewed, alarm_raised_by(reaction.signal), reaction.is_passed_on) {
+    (true, some(alarm), true) =>
+      "{who} heard {heard}, was surer than ever of {meaning}, and sounded the {alarm.name} again."
+    (true, _, _) => "{who} heard {heard}, and was surer than ever of {meaning}."
+    (false, some(_), false) =>
+      "{who} took {heard} for {meaning}, but didn't get to pass the word on."
+    (false, _, _) => "{who} took {heard} for {meaning}, and {deed(reaction.signal)}."
   }
-
-  "{who} took {heard} for {meaning}, and {deed(reaction.signal)}."
 }
 
 pub fn expected_blame(number: Int, reaction: Reaction) -> Text {
