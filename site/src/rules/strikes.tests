@@ -34,6 +34,18 @@ test "someone who changes their mind before their turn raises no alarm" {
     == [[:hob_fire, :agnes_dinner], [:osk_wedding, :agnes_wedding]]
 }
 
+// No strike does this with today's tables, so each signal is sounded right in Marta's ear.
+test "an alarm is blamed on what roused its maker, and not on something they'd since dismissed" {
+  var waves = List<Wave>(), errands = Errands {}
+  for signal in [Signal.marta_dinner, Signal.marta_wedding, Signal.marta_dinner] {
+    sound = Sound { call: signal.call, from: errands.position(:marta), reach: 0 }
+    waves.push(Wave(sound, none, errands, 430))
+    errands = waves[waves.size - 1].after
+  }
+
+  expect next_alarm(waves)?.0 == Cause { wave: 2, signal: :marta_dinner }
+}
+
 test "an alarm from an earlier strike isn't raised again" {
   errands = in_quiet_valley(:trough, 2).outcome()
   expect Strike(8, 370, :slab, 1, cast_bells(1), errands, 430).waves.size == 1
