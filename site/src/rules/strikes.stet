@@ -58,6 +58,14 @@ pub type Strike {
   // The first wave is the strike itself, and every other leads back to it.
   claim @waves.size >= 1 and @waves[0].cause is none
   claim every i in 1..@waves.size { follows_from_earlier(@waves, i) }
+  // An alarm is never blamed on a sound that its maker had since dismissed.
+  claim every i in 1..@waves.size {
+    if @waves[i].cause is some(cause) {
+      every between in 0..i {
+        if between >= cause.wave { @waves[between].after.is_running(cause.signal) }
+      }
+    }
+  }
   // Nobody passes the word on twice.
   claim every i in 0..@waves.size {
     if @waves[i].cause is some(cause) { not has_cried(cause.signal.who, @waves[..i]) }
