@@ -118,7 +118,9 @@ fn Model.strike(edit self, thing: Thing, strokes: Strokes) {
     var by_way_of = List<Signal>()
     if rousing is some(index) {
       cause = reactions[index].signal
-      if cries.any(cry => cry.who == cause.who) or @errand(cause.who) != cause { continue }
+      has_changed_mind =
+        reactions[index..].any(later => later.signal.who == cause.who and later.signal != cause)
+      if has_changed_mind or cries.any(cry => cry.who == cause.who) { continue }
       cries.push(cause)
       reactions[index].is_passed_on = true
       by_way_of = reactions[index].by_way_of + [cause]

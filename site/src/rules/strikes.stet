@@ -60,11 +60,7 @@ pub type Strike {
   claim every i in 1..@waves.size { follows_from_earlier(@waves, i) }
   // An alarm is never blamed on a sound that its maker had since dismissed.
   claim every i in 1..@waves.size {
-    if @waves[i].cause is some(cause) {
-      every between in 0..i {
-        if between >= cause.wave { @waves[between].after.is_running(cause.signal) }
-      }
-    }
+    if @waves[i].cause is some(cause) { has_held(cause.signal, @waves[..i], cause.wave) }
   }
   // Nobody passes the word on twice.
   claim every i in 0..@waves.size {
@@ -116,6 +112,54 @@ spec fn is_settled(waves: [Wave]) -> Bool {
   }
 }
 
+// Its villager was on this signal's errand after the wave at `since`, and after each later one.
+spec fn has_held(signal: Signal, waves: [Wave], since: Int) -> Bool {
+  every i in 0..waves.size {
+    if i >= since { waves[i].after.is_running(signal) }
+  }
+}
+
+spec fn is_nobody_due(waves: [Wave]) -> Bool {
+  every i in 0..waves.size {
+    every signal in waves[i].reactions {
+      signal.alarm_sound() is none or has_cried(signal.who, waves) or not has_held(signal, waves, i)
+    }
+  }
+}
+
+// Whoever dismissed a signal and ended up on its errand anyway must have been roused again.
+proof fn last_rousing(waves: [Wave], signal: Signal, roused: Int, upto: Int) {
+  require every i in 1..waves.size { identical(waves[i].before, waves[i - 1].after) }
+  require 0 <= roused <= upto < waves.size
+  require waves[roused].reactions.has(signal) and waves[upto].after.is_running(signal)
+  require has_held(signal, waves, upto)
+
+  claim any i in 0..waves.size {
+    waves[i].reactions.has(signal) and has_held(signal, waves, i)
+  }
+
+  if not waves[upto].reactions.has(signal) { last_rousing(waves, signal, roused, upto - 1) }
+}
+
+proof fn settles(waves: [Wave]) {
+  require every i in 1..waves.size { identical(waves[i].before, waves[i - 1].after) }
+  require is_nobody_due(waves)
+
+  claim is_settled(waves)
+
+  prove every i in 0..waves.size {
+    every signal in waves[i].reactions {
+      signal.alarm_sound() is none
+        or has_cried(signal.who, waves)
+        or not waves[waves.size - 1].after.is_running(signal)
+    }
+  } by {
+    if waves[waves.size - 1].after.is_running(signal) {
+      last_rousing(waves, signal, i, waves.size - 1)
+    }
+  }
+}
+
 // After these waves, a villager who could hear none of them is as they were. Anyone else is on the
 // errand of one of the reactions, `until` the given time.
 pub spec fn is_accounted_for(villager: Villager, waves: [Wave], until: Int) -> Bool {
@@ -158,6 +202,7 @@ pub fn Strike.new(
     proof alarm_takes_a_turn(earlier, waves, cause.signal.who)
   }
 
+  proof settles(waves)
   Strike { number, time, thing, strokes, notes: thing.notes(tuning), waves }
 }
 
@@ -168,19 +213,18 @@ fn next_alarm(waves: [Wave]) -> (Cause, Sound)? {
     cause.wave < waves.size
       and waves[cause.wave].reactions.has(cause.signal)
       and cause.signal.alarm_sound() == sound
-      and waves[waves.size - 1].after.is_running(cause.signal)
+      and has_held(cause.signal, waves, cause.wave)
       and not has_cried(cause.signal.who, waves)
   } else {
-    is_settled(waves)
+    is_nobody_due(waves)
   }
 
-  latest = try waves.last()
   for i, wave in waves {
     for signal in wave.reactions {
       sound = signal.alarm_sound() else continue
       has_had_turn =
         waves.any(other => other.cause is some(cause) and cause.signal.who == signal.who)
-      if latest.after.is_running(signal) and not has_had_turn {
+      if waves[i..].all(later => later.after.is_running(signal)) and not has_had_turn {
         return (Cause { wave: i, signal }, sound)
       }
     }
