@@ -169,3 +169,13 @@ test "a clapper that's home stays there, until it gets lost again" {
   tab.click("Get lost again")
   expect tab.texts(css("#here, .clock")) == ["The Ditch", "6:00 am"]
 }
+
+test "an ending is only forgotten after asking" {
+  tab = go_home()
+  save = tab.stored(:local, "clapper")
+  tab.click(each("Get lost again", "New day"))
+  expect tab.stored(:local, "clapper") == save
+  tab.click("Cancel")
+  tab.reload()
+  expect tab.is_visible("Home") and tab.count(css(".chapter")) == 5
+}
