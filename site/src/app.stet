@@ -22,6 +22,16 @@ import ./words/phrases { clock_time }
 
 with Speaker = WebAudio {}
 
+// A day is never forgotten unless the player has agreed, and nothing else replaces the save.
+claim before game.forget_day() { dialog.confirm returned true }
+
+claim never uses Storage.set except [
+  game.forget_day,
+  game.play,
+  game.keep_first_game,
+  player.toggle_mute,
+]
+
 view Page() {
   <main class="dark">
     <svg class="sr-only" aria-hidden="true"><Places/><People/><Obstacles/></svg>

@@ -62,6 +62,10 @@ pub action start_new_day() {
     }
   }
 
+  forget_day()
+}
+
+pub fn forget_day() {
   playback.skip()
   @saved.set(new_game())
 }
