@@ -55,14 +55,9 @@ fn explain_refusal(to: Stop) {
 pub action start_new_day() {
   skip if running
 
-  if not @today.is_over and not @today.strikes.is_empty() {
-    detail = "You'll wake in the ditch with a different chord, and today will be forgotten."
-    if not await dialog.confirm("Give up on this day?", detail: detail, accept: "Start again") {
-      return
-    }
-  }
-
-  forget_day()
+  question = if @today.is_over { "Forget this day and its tale?" } else { "Give up on this day?" }
+  detail = "You'll wake in the ditch with a different chord, and today will be forgotten."
+  if await dialog.confirm(question, detail: detail, accept: "Start again") { forget_day() }
 }
 
 pub fn forget_day() {

@@ -166,7 +166,7 @@ test "a clapper that's home stays there, until it gets lost again" {
   tab = go_home()
   tab.click(css("#stop-mill"))
   expect tab.is_visible("Home") and tab.count(css(".stop.near")) == 0
-  tab.click("Get lost again")
+  follow(tab, ["Get lost again", "Start again"])
   expect tab.texts(css("#here, .clock")) == ["The Ditch", "6:00 am"]
 }
 
