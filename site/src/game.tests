@@ -143,3 +143,17 @@ test "a save gains nothing by moves that the rules forbid" with test_tabs {
   expect tab.texts(css("#here, .clock")) == ["The Ditch", "7:00 am"]
   expect tab.is_visible("5 bells could be yours.")
 }
+
+// There are only 60 chords to draw from, so a repeat would soon come up by chance.
+test "a new day never has the chord of the day before" with test_tabs {
+  set_time_limit(120s)
+  tab = open_saved_game(`{"seed":1}`)
+  var earlier = cast_bells(1).memory
+  for _ in 0..200 {
+    tab.click("New day")
+    tab.click("Start again")
+    save = json.decode<SavedGame>(tab.stored(:local, "clapper") else panic("nothing was saved"))
+    expect cast_bells(save.seed).memory != earlier
+    earlier = cast_bells(save.seed).memory
+  }
+}
