@@ -61,6 +61,9 @@ pub action start_new_day() {
 }
 
 pub fn forget_day() {
+  var next = new_game()
+  while cast_bells(next.seed).memory == @today.tuning.memory { next = new_game() }
+
   playback.skip()
-  @saved.set(new_game())
+  @saved.set(next)
 }
