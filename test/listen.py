@@ -52,6 +52,10 @@ class Listening(unittest.TestCase):
         sound = site.record({"seed": 21, "moves": TO_THE_CHAPEL}, clicks, 3)
         self.assert_heard(sound, CHORDS[21], 4)
 
+    def test_the_first_stroke_of_a_visit_is_as_loud_as_the_next(self):
+        left, _ = site.record({"seed": 1}, [(0.4, "Two strokes on the milk churn")], 2)
+        self.assertGreater(peak(between(left, 0.4, 0.45)), 0.8 * peak(between(left, 0.76, 0.81)))
+
     def test_the_memory_is_fainter_than_the_bell(self):
         save = {"seed": 1, "moves": TO_THE_CHAPEL}
         memory, _ = site.record(save, [(0.4, "Remember it")], 1)
