@@ -31,6 +31,9 @@ class Listening(unittest.TestCase):
         self.assertEqual(stroke_times(left), times)
         self.assertEqual(notes_in(between(left, last + 0.4, last + 0.8)), notes)
         self.assertTrue(0.1 < peak(left) < 1, "it's too faint, or it clips")
+        for time in times:
+            landing = between(left, time / 100, time / 100 + 0.05)
+            self.assertGreater(peak(landing), 0.8 * peak(left), "a stroke lands softly")
         self.assertAlmostEqual(peak(left), peak(right), places=3)
 
     def test_the_memory_is_the_chord(self):
