@@ -24,9 +24,9 @@ STROKES = ["One stroke", "Two strokes", "Three strokes", "Four strokes", "Five s
 
 class Listening(unittest.TestCase):
     def assert_heard(self, channels, notes, strokes):
-        """The first stroke is at 0.4 s, and the notes are taken once the last one's clang is over."""
+        """The first stroke follows a click at 0.4 s. The notes are taken after the last clang."""
         left, right = channels
-        times = [40 + 36 * stroke for stroke in range(strokes)]
+        times = [43 + 36 * stroke for stroke in range(strokes)]
         last = times[-1] / 100
         self.assertEqual(stroke_times(left), times)
         self.assertEqual(notes_in(between(left, last + 0.4, last + 0.8)), notes)
@@ -57,7 +57,7 @@ class Listening(unittest.TestCase):
 
     def test_the_first_stroke_of_a_visit_is_as_loud_as_the_next(self):
         left, _ = site.record({"seed": 1}, [(0.4, "Two strokes on the milk churn")], 2)
-        self.assertGreater(peak(between(left, 0.4, 0.45)), 0.8 * peak(between(left, 0.76, 0.81)))
+        self.assertGreater(peak(between(left, 0.43, 0.48)), 0.8 * peak(between(left, 0.79, 0.84)))
 
     def test_the_memory_is_fainter_than_the_bell(self):
         save = {"seed": 1, "moves": TO_THE_CHAPEL}

@@ -16,6 +16,9 @@ pub data Cue {
 
 pub const stroke_gap = 360ms
 
+// Each cue starts this many seconds late, which gives a new limiter time to settle.
+const lead = 0.03
+
 pub port Speaker {
   play(cue: Cue)
 
@@ -32,9 +35,17 @@ data Mixer {
   ringing: Map<List<Note>, GainNode> = Map(),
 }
 
+// A compressor starts out clamped, which would smother the first stroke. So it lets go quickly
+// until that stroke is due, and at its usual pace afterward.
+fn new_limiter(context: AudioContext) -> DynamicsCompressorNode {
+  limiter = DynamicsCompressorNode(context, threshold: -12, release: 0)
+  limiter.release.set_value_at_time(0.25, context.current_time + lead)
+  limiter
+}
+
 fn Mixer.new(context: AudioContext) -> Mixer {
   (input, output) = (GainNode(context, gain: 0.7), GainNode(context))
-  limiter = DynamicsCompressorNode(context, threshold: -12)
+  limiter = new_limiter(context)
   delay = DelayNode(context, delay_time: 0.13)
   muffle = BiquadFilterNode(context, type: :lowpass, frequency: 1500)
   echo = GainNode(context, gain: 0.22)
@@ -63,13 +74,13 @@ fn Mixer.play(edit self, cue: Cue) {
   volume.connect(panner)
   panner.connect(@input)
 
-  now = @context.current_time
-  if @ringing.get(cue.notes) is some(earlier) { damp(earlier, now) }
+  first_start = @context.current_time + lead
+  if @ringing.get(cue.notes) is some(earlier) { damp(earlier, first_start) }
   @ringing[cue.notes] = volume
 
   gap = F64(stroke_gap.ms()) / 1000.0
   for stroke in 0..cue.strokes {
-    start = now + gap * F64(stroke)
+    start = first_start + gap * F64(stroke)
     (source, damper) = (AudioBufferSourceNode(@context, buffer: buffer), GainNode(@context))
     source.connect(damper)
     damper.connect(volume)
