@@ -14,3 +14,7 @@ test "every road out of the village has an obstacle" {
     if road.from.is_in_village() != road.to.is_in_village() { expect road.obstacle is not none }
   }
 }
+
+test "a road's name is singular, since the page says that it \"is open\" or \"is shut\"" {
+  expect Road.all.filter(road => road.label.ends_with("s")) == []
+}
