@@ -41,7 +41,7 @@ pub table Road | label: Str        | from: Stop | to: Stop   | obstacle: Str? = 
   school_path  | "the school path" | :orchard   | :school    | "The gate is locked for lessons."
   cliff_path   | "the cliff path"  | :pasture   | :hermitage | "The ladder is pulled up."
   tower_track  | "the tower track" | :pasture   | :tower     | "The barrier is down."
-  abbey_steps  | "the abbey steps" | :quarry    | :abbey     | "The great gate is barred."
+  abbey_steps  | "the abbey stair" | :quarry    | :abbey     | "The great gate is barred."
   causeway     | "the causeway"    | :mill      | :chapel    | "The causeway is under water."
 }
 
