@@ -62,6 +62,10 @@ pub fn Errands.hear(edit self, sound: Sound, until: Int) -> List<Signal> {
 pub fn Errands.within_earshot(self, sound: Sound) -> List<Villager> {
   claim every villager: Villager { result.has(villager) == @notices(villager, sound) }
 
+  claim every later in 0..result.size {
+    every earlier in 0..later { result[earlier] != result[later] }
+  }
+
   Villager.all.filter(villager => @notices(villager, sound))
 }
 
@@ -69,6 +73,11 @@ pub fn reactions_to(sound: Sound, errands: Errands) -> List<Signal> {
   claim every signal: Signal {
     result.has(signal)
       == (errands.notices(signal.who, sound) and signal == signal.who.interpret(sound.call))
+  }
+
+  // Nobody reacts twice to one sound.
+  claim every later in 0..result.size {
+    every earlier in 0..later { result[earlier].who != result[later].who }
   }
 
   errands.within_earshot(sound).map(villager => villager.interpret(sound.call))

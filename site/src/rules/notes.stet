@@ -19,6 +19,9 @@ pub table Note | label: Str | hertz: F64 | band: Band {
   a5           | "A5"       | 880.00     | :crown
 }
 
+// The rules compare notes by their places in the table, so those have to follow their pitches.
+claim every i in 1..Note.all.size { Note.all[i - 1].hertz < Note.all[i].hertz }
+
 pub fn Band.notes(self) -> List<Note> { Note.all.filter(note => note.band == self) }
 
 pub data Chord { hum: Note, prime: Note, quint: Note, crown: Note }
