@@ -22,7 +22,7 @@ import ./words/phrases { clock_time }
 
 with Speaker = WebAudio {}
 
-// A day is never forgotten unless the player has agreed, and nothing else replaces the save.
+// A day is forgotten only once the player has agreed, and only these may write to storage.
 claim before game.forget_day() { dialog.confirm returned true }
 
 claim never uses Storage.set except [
