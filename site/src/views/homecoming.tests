@@ -179,3 +179,50 @@ test "an ending is only forgotten after asking" {
   tab.reload()
   expect tab.is_visible("Home") and tab.count(css(".chapter")) == 5
 }
+
+const dinner_call = Move.strike(:horseshoe, 2)
+
+// This leads home from the Ditch, once the valley is quiet.
+const way_home: List<Move> = [
+  :walk(:inn), :strike(:copper_pan, 3), :walk(:mill), :strike(:wheel, 1), :walk(:chapel),
+  :strike(:chapel_bell, 1), :stay_for_good,
+]
+
+// It has three calls to dinner from 6:00 am, and ends at 11:30 pm.
+fn open_late_ending() -> BrowserTab {
+  open_day(1, List.filled(3, dinner_call) + List.filled(16, Move.rest) + way_home)
+}
+
+test "a renewed errand names the strike that began it, and is reported once" {
+  tab = open_late_ending()
+  blames: List<Text> = [
+    "Begun by strike 1",
+    "Begun by strike 1, renewed by strike 2",
+    "Begun by strike 1, renewed by strike 3",
+  ]
+  expect tab.texts(css("#strike-1 small, #strike-2 small, #strike-3 small")) == blames
+  summary = tab.texts(css(".epilogue"))
+  expect summary[0].starts_with("At 11:30 pm ")
+  expect summary[1].starts_with("There were reports of 3 dinners, 2 weddings, 1 flood and 1 wolf. ")
+
+  tab.click("Copy the tale")
+  copied = tab.copied() else panic("nothing was copied")
+  for line in summary + blames.map(one => "({one})") { expect copied.contains(line) }
+}
+
+test "a renewal names the alarms that carried the renewing sound" {
+  tab = open_day(1, [Move.strike(:churn, 4), :strike(:horseshoe, 4), :rest] + way_home)
+  lines = tab.texts(css("#strike-2 p, #strike-2 small"))
+  expect lines[2..] == [
+    "Marta heard Wren's whistle, and was surer than ever of a wedding.",
+    "Begun by strike 1, renewed by strike 2, by way of Wren's whistle",
+    "Bram took Wren's whistle for a wedding, and went behind the forge to wash his neck.",
+    "Begun by strike 2, by way of Wren's whistle",
+  ]
+}
+
+test "an errand that was interrupted, or ran out, begins afresh" {
+  between: List<Move> = each([:strike(:churn, 4)], [dinner_call, :rest])
+  tab = open_day(1, [dinner_call] + between + [dinner_call, :rest] + way_home)
+  expect tab.texts(css("#strike-3 small")) == ["Begun by strike 3"]
+}
