@@ -40,6 +40,22 @@ pub fn chapter_of(strike: Strike) -> Chapter {
   Chapter { time: strike.time, thing: strike.thing, strokes: strike.strokes, reactions, cries }
 }
 
+// The number of the strike since which the villager of this reaction has held to its signal. It
+// reads the story backward, until they're found on another errand or more than an hour before.
+pub fn beginning(story: [Chapter], chapter: Int, reaction: Int) -> Int {
+  signal = story[chapter].reactions[reaction].signal
+  var first = chapter
+  for i in reverse 0..=chapter {
+    for j, earlier in reverse story[i].reactions {
+      if (i == chapter and j >= reaction) or earlier.signal.who != signal.who { continue }
+      if earlier.signal != signal or story[first].time - story[i].time > 60 { return first + 1 }
+      first = i
+    }
+  }
+
+  first + 1
+}
+
 // `heard` has the signal that each villager last acted on, and when.
 pub data Model {
   tuning: Tuning,

@@ -87,8 +87,8 @@ test "the ending of a long day is the model's, on the page and when it's copied"
   for i, chapter in story {
     expected.push("Strike {i + 1} · {clock_time(chapter.time)} {expected_headline(chapter)}")
     if chapter.reactions.is_empty() { expected.push("Nobody heard it.") }
-    for reaction in chapter.reactions {
-      expected.extend([expected_account(reaction), expected_blame(i + 1, reaction)])
+    for j, reaction in chapter.reactions {
+      expected.extend([expected_account(reaction), expected_blame(story, i, j)])
     }
   }
 

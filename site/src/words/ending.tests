@@ -1,6 +1,6 @@
 import ../rules/casting { cast_bells }
 import ../rules/day { play_all }
-import ../rules/model { Chapter, Reaction, model_after, wander }
+import ../rules/model { Chapter, Reaction, beginning, model_after, wander }
 import ../rules/villagers { alarm_raised_by }
 import ./lines { deed }
 
@@ -28,11 +28,14 @@ pub fn expected_account(reaction: Reaction) -> Text {
   }
 }
 
-pub fn expected_blame(number: Int, reaction: Reaction) -> Text {
-  var names = alarm_names(reaction)
-  last = names.pop() else return "Begun by strike {number}"
-  if names.is_empty() { return "Begun by strike {number}, by way of {last}" }
-  "Begun by strike {number}, by way of {names.join(", ")} and {last}"
+pub fn expected_blame(story: [Chapter], chapter: Int, reaction: Int) -> Text {
+  first = beginning(story, chapter, reaction)
+  var line: Text = "Begun by strike {first}"
+  if first != chapter + 1 { line.add(", renewed by strike {chapter + 1}") }
+  var names = alarm_names(story[chapter].reactions[reaction])
+  last = names.pop() else return line
+  if names.is_empty() { return "{line}, by way of {last}" }
+  "{line}, by way of {names.join(", ")} and {last}"
 }
 
 test "the tale sets each disturbance beside its own strike and alarms" (seed: Int) {
@@ -48,12 +51,26 @@ test "the tale sets each disturbance beside its own strike and alarms" (seed: In
     var lines: List<Text> = [
       "Strike {i + 1}, {clock_time(chapter.time)}: {expected_headline(chapter)}",
     ]
-    for reaction in chapter.reactions {
-      lines.push("- {expected_account(reaction)} ({expected_blame(i + 1, reaction)})")
+    for j, reaction in chapter.reactions {
+      lines.push("- {expected_account(reaction)} ({expected_blame(story, i, j)})")
     }
 
     if lines.size == 1 { lines.push("Nobody heard it.") }
     expect paragraphs[2 + i] == lines.join("\n")
+  }
+}
+
+test "the summing-up reports each errand once, however often it was renewed" (seed: Int) {
+  tuning = cast_bells(seed)
+  moves = wander(tuning, seed, 200)
+  reactions = model_after(tuning, moves).story.flat_map(chapter => chapter.reactions)
+  summary = reckoning(play_all(tuning, moves))
+  words = summary.split(' ').list()
+  for meaning in Meaning.all {
+    // Three letters tell the meanings apart, in the singular or the plural.
+    place = words.find_where(word => word.starts_with(meaning.name[..3]))
+    reported = if place is some(at) { words[at - 1].to_int() } else { 0 }
+    expect reported == reactions.count(one => one.signal.meaning == meaning and not one.is_renewed)
   }
 }
 
