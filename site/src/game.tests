@@ -112,7 +112,7 @@ test "the page shows a kept ending as it was" with test_tabs {
     == "E5 D5 D4 A3 E5 D5 E4 A3 E5 C5 G4 A3 E5 C5 D4 A3 A5 D5 E4 C4"
   expect tab.texts(css(".epilogue")) == [
     "At 8:50 am the school bell had its tongue back, and the valley had some explaining to do.",
-    "There were reports of 14 dinners, 2 floods, 1 fire and 8 storms. "
+    "There were reports of 7 dinners, 2 floods, 1 fire and 4 storms. "
       + "It was all you. Hob, Pike and Sister Agnes had a quiet day.",
   ]
   expect tab.stored(:local, "clapper") == kept("school.json")

@@ -4,8 +4,8 @@ import ./sounds { Sound }
 import ./valley { Point, Road }
 import ./villagers { Signal, Villager, road_closed_by, road_opened_by }
 
-// A time is a count of minutes from the first day's midnight.
-pub data Errand { signal: Signal, until: Int }
+// A time is a count of minutes from the first day's midnight, and `begun_by` is a strike's number.
+pub data Errand { signal: Signal, until: Int, begun_by: Int }
 
 pub data Errands { by_villager: Map<Villager, Errand> = Map() }
 
@@ -23,6 +23,16 @@ pub fn Errands.is_running(self, signal: Signal) -> Bool {
   @of(signal.who)?.signal == signal
 }
 
+// The number of the strike that began this signal's errand, if that's under way.
+pub fn Errands.beginning(self, signal: Signal) -> Int? {
+  if @is_running(signal) { @of(signal.who)?.begun_by } else { none }
+}
+
+// A signal that someone's already acting on renews their errand, which keeps its beginning.
+fn Errands.errand_for(self, signal: Signal, strike: Int, until: Int) -> Errand {
+  Errand { signal, until, begun_by: @beginning(signal) else strike }
+}
+
 // Nobody is startled by their own alarm.
 pub fn Errands.notices(self, villager: Villager, sound: Sound) -> Bool {
   claim result == can_hear(villager, sound, self)
@@ -32,11 +42,11 @@ pub fn Errands.notices(self, villager: Villager, sound: Sound) -> Bool {
 
 // Sends everyone within earshot on an errand, even if they were busy with another. Returns what
 // each of them took the sound for.
-pub fn Errands.hear(edit self, sound: Sound, until: Int) -> List<Signal> {
+pub fn Errands.hear(edit self, sound: Sound, strike: Int, until: Int) -> List<Signal> {
   claim result == reactions_to(sound, old self)
   claim every villager: Villager {
     if (old self).notices(villager, sound) {
-      @of(villager) == Errand { signal: villager.interpret(sound.call), until }
+      @of(villager) == (old self).errand_for(villager.interpret(sound.call), strike, until)
     } else {
       @of(villager) == (old self).of(villager)
     }
@@ -47,13 +57,13 @@ pub fn Errands.hear(edit self, sound: Sound, until: Int) -> List<Signal> {
   for i, hearer in hearers {
     invariant every villager: Villager {
       if hearers[..i].has(villager) {
-        @of(villager) == Errand { signal: villager.interpret(sound.call), until }
+        @of(villager) == (old self).errand_for(villager.interpret(sound.call), strike, until)
       } else {
         @of(villager) == (old self).of(villager)
       }
     }
 
-    @by_villager[hearer] = Errand { signal: hearer.interpret(sound.call), until }
+    @by_villager[hearer] = @errand_for(hearer.interpret(sound.call), strike, until)
   }
 
   reactions

@@ -3,12 +3,12 @@ import ./sounds { Call }
 // Sounds a signal right in its villager's ear, where nobody else can hear it.
 fn Errands.tell(edit self, signal: Signal, until: Int) {
   sound = Sound { call: signal.call, from: @position(signal.who), reach: 0 }
-  expect @hear(sound, until) == [signal]
+  expect @hear(sound, 1, until) == [signal]
 }
 
 test "one sound means different things to those who hear it, and nothing to the rest" {
   var errands = Errands {}
-  reactions = errands.hear(Sound { call: Call(:e4, 1), from: Point(400, 610), reach: 180 }, 60)
+  reactions = errands.hear(Sound { call: Call(:e4, 1), from: Point(400, 610), reach: 180 }, 1, 60)
   expect reactions == [:wren_dinner, :marta_funeral]
   expect Villager.all.filter(villager => errands.position(villager) != villager.post)
     == [:wren, :marta]
@@ -18,7 +18,7 @@ test "earshot goes by where someone is now" {
   var errands = Errands {}
   errands.tell(:agnes_wedding, 60)
   at_her_post = Sound { call: Call(:c4, 1), from: Villager.agnes.post, reach: 20 }
-  expect errands.hear(at_her_post, 70).is_empty()
+  expect errands.hear(at_her_post, 2, 70).is_empty()
   errands.tell(:agnes_funeral, 80)
   expect errands.is_running(:agnes_funeral) and not errands.is_running(:agnes_wedding)
 }

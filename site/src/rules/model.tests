@@ -32,7 +32,7 @@ pub fn chapter_of(strike: Strike) -> Chapter {
   reactions = strike.disturbances().map(one => Reaction {
     signal: one.signal,
     by_way_of: strike.chain_to(one.wave),
-    is_renewed: strike.waves[one.wave].before.is_running(one.signal),
+    is_renewed: strike.is_renewal(one),
     is_passed_on: strike.is_passed_on(one),
   })
 

@@ -36,14 +36,14 @@ pub type Wave {
     }
   }
 
-fn Wave.new(sound: Sound, cause: Cause?, before: Errands, until: Int) -> Wave {
+fn Wave.new(sound: Sound, cause: Cause?, before: Errands, strike: Int, until: Int) -> Wave {
   claim result.sound == sound and result.cause == cause and identical(result.before, before)
   claim every signal in result.reactions {
     result.after.by_villager.get(signal.who)?.until == until
   }
 
   var after = before
-  reactions = after.hear(sound, until)
+  reactions = after.hear(sound, strike, until)
   Wave { sound, cause, before, reactions, after }
 }
 
@@ -192,13 +192,13 @@ pub fn Strike.new(
   claim is_settled(result.waves)
   claim terminates
 
-  var waves: List<Wave> = [Wave(thing.sound(tuning, strokes), none, errands, until)]
+  var waves: List<Wave> = [Wave(thing.sound(tuning, strokes), none, errands, number, until)]
   while next_alarm(waves) is some((cause, sound)) {
     invariant every villager: Villager { is_accounted_for(villager, waves, until) }
     decreases turns_left(waves)
 
     spec earlier = waves
-    waves.push(Wave(sound, cause, waves[waves.size - 1].after, until))
+    waves.push(Wave(sound, cause, waves[waves.size - 1].after, number, until))
     proof alarm_takes_a_turn(earlier, waves, cause.signal.who)
   }
 
@@ -235,13 +235,12 @@ fn next_alarm(waves: [Wave]) -> (Cause, Sound)? {
 
 pub fn Strike.outcome(self) -> Errands { @waves[@waves.size - 1].after }
 
-// One villager's reaction, with the number of the strike that began it and the index of the wave
+// One villager's reaction, with the number of the strike that it came of and the index of the wave
 // that they heard.
 pub data Disturbance { strike: Int, wave: Size, signal: Signal }
 
 pub fn Strike.disturbances(self) -> List<Disturbance> {
-  // No strike is blamed for something that it didn't start, and nothing that it started is left
-  // out.
+  // These are all of this strike's reactions, and no others.
   claim every one in result {
     one.strike == @number and one.wave < @waves.size and @waves[one.wave].reactions.has(one.signal)
   }
@@ -265,6 +264,17 @@ pub fn Strike.disturbances(self) -> List<Disturbance> {
   }
 
   found
+}
+
+// Whether its villager was already on that errand.
+pub fn Strike.is_renewal(self, disturbance: Disturbance) -> Bool {
+  @waves[disturbance.wave].before.is_running(disturbance.signal)
+}
+
+// The number of the strike since which its villager has held to that signal without a break.
+pub fn Strike.beginning(self, disturbance: Disturbance) -> Int {
+  @waves[disturbance.wave].after.beginning(disturbance.signal)
+    else panic("a reaction starts or renews an errand")
 }
 
 // Whether this reaction went on to raise an alarm.

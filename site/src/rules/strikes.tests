@@ -39,7 +39,7 @@ test "an alarm is blamed on what roused its maker, and not on something they'd s
   var waves = List<Wave>(), errands = Errands {}
   for signal in [Signal.marta_dinner, Signal.marta_wedding, Signal.marta_dinner] {
     sound = Sound { call: signal.call, from: errands.position(:marta), reach: 0 }
-    waves.push(Wave(sound, none, errands, 430))
+    waves.push(Wave(sound, none, errands, 1, 430))
     errands = waves[waves.size - 1].after
   }
 
@@ -54,7 +54,7 @@ test "an alarm from an earlier strike isn't raised again" {
 test "wherever people stand, each strike spreads as in the model" (seed: Int, busy: List<Signal>) {
   tuning = cast_bells(seed)
   errands = Errands {
-    by_villager: Map.of(busy, signal => (signal.who, Errand { signal, until: 420 })),
+    by_villager: Map.of(busy, signal => (signal.who, Errand { signal, until: 420, begun_by: 1 })),
   }
 
   heard = Map.of(busy, signal => (signal.who, (signal, 350)))
@@ -62,7 +62,7 @@ test "wherever people stand, each strike spreads as in the model" (seed: Int, bu
     for strokes in 1..=5 {
       var expected = Model { tuning, stop: thing.stop, heard }
       expected.play(:strike(thing, strokes))
-      expect chapter_of(Strike(1, 360, thing, strokes, tuning, errands, 430)) == expected.story[0]
+      expect chapter_of(Strike(2, 360, thing, strokes, tuning, errands, 430)) == expected.story[0]
     }
   }
 }

@@ -59,7 +59,7 @@ test "the ending adds up the day, outlasts a reload, and can be copied" {
   tab.reload()
   expect tab.texts(css(".epilogue")) == [
     "At 8:50 am the chapel bell had its tongue back, and the valley had some explaining to do.",
-    "There were reports of 5 dinners, 2 weddings, 3 floods, 1 wolf, 2 storms and 1 funeral. "
+    "There were reports of 4 dinners, 2 weddings, 2 floods, 1 wolf, 2 storms and 1 funeral. "
       + "It was all you. Wren, Pike and Sister Agnes had a quiet day.",
   ]
   tab.click("Copy the tale")

@@ -25,7 +25,7 @@ pub fn account(strike: Strike, disturbance: Disturbance) -> Text {
   (wave, signal) = (strike.waves[disturbance.wave], disturbance.signal)
   sound = if wave.cause is some(cause) { whose_alarm(cause.signal) } else { "it" }
   (who, meaning) = (signal.who.label, signal.meaning.label)
-  is_renewed = wave.before.is_running(signal)
+  is_renewed = strike.is_renewal(disturbance)
   if alarm_raised_by(signal) is some(alarm) {
     if is_renewed and strike.is_passed_on(disturbance) {
       return "{who} heard {sound}, was surer than ever of {meaning}, and sounded the {alarm.name} again."
@@ -47,5 +47,12 @@ pub fn account(strike: Strike, disturbance: Disturbance) -> Text {
 pub fn blame(strike: Strike, disturbance: Disturbance) -> Text {
   alarms = strike.chain_to(disturbance.wave).map(whose_alarm)
   route = if alarms.is_empty() { "" } else { ", by way of {listed(alarms)}" }
-  "Begun by strike {disturbance.strike}{route}"
+  first = strike.beginning(disturbance)
+  renewal = if first == disturbance.strike {
+    ""
+  } else {
+    ", renewed by strike {disturbance.strike}"
+  }
+
+  "Begun by strike {first}{renewal}{route}"
 }

@@ -4,8 +4,11 @@ import ../rules/villagers { Meaning, Signal, Villager }
 import ./chronicle { account, blame, headline }
 import ./phrases { clock_time, listed }
 
+// Each errand counts once, however often it was renewed.
 fn signals_taken(day: Day) -> List<Signal> {
-  day.strikes.flat_map(strike => strike.disturbances()).map(disturbance => disturbance.signal)
+  day.strikes
+    .flat_map(strike => strike.disturbances().filter(one => not strike.is_renewal(one)))
+    .map(disturbance => disturbance.signal)
 }
 
 pub fn arrival(day: Day) -> Text {

@@ -103,7 +103,8 @@ test "someone who's distracted before their turn isn't said to have raised an al
 test "an alarm that's raised again is told, even if nobody hears it" {
   day = play_all(cast_bells(1), [:walk(:inn), :strike(:soup_pot, 5), :strike(:soup_pot, 5)])
   expect tale(day).lines().last()
-    == "- Marta heard it, was surer than ever of dinner, and sounded the gong again. (Begun by strike 2)"
+    == "- Marta heard it, was surer than ever of dinner, and sounded the gong again. "
+      + "(Begun by strike 1, renewed by strike 2)"
 }
 
 test "a short day's tale, word for word" {
@@ -115,7 +116,7 @@ test "a short day's tale, word for word" {
     A Clapper Without a Bell
 
     At 8:20 am the chapel bell had its tongue back, and the valley had some explaining to do.
-    There were reports of 5 dinners, 2 weddings, 3 floods, 1 wolf, 2 storms and 1 funeral. It was all you. Wren, Pike and Sister Agnes had a quiet day.
+    There were reports of 4 dinners, 2 weddings, 2 floods, 1 wolf, 2 storms and 1 funeral. It was all you. Wren, Pike and Sister Agnes had a quiet day.
 
     Strike 1, 6:10 am: One stroke on the water barrel
     - Marta took it for a funeral, and {deed(:marta_funeral)}. (Begun by strike 1)
@@ -137,6 +138,6 @@ test "a short day's tale, word for word" {
     - Hob took it for a flood, and {deed(:hob_flood)}. (Begun by strike 3)
 
     Strike 4, 8:10 am: Five strokes on the chapel bell
-    - Hob heard it, and was surer than ever of a flood. (Begun by strike 4)
+    - Hob heard it, and was surer than ever of a flood. (Begun by strike 3, renewed by strike 4)
     """
 }
