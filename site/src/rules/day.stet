@@ -6,7 +6,7 @@ import ./sounds { Strokes }
 import ./strikes { Strike, is_accounted_for }
 import ./things { Thing }
 import ./valley { Road, Stop, road_between }
-import ./villagers { Villager }
+import ./villagers { Signal, Villager }
 
 // These are all in minutes.
 const dawn = 6 * 60
@@ -40,12 +40,24 @@ pub type Day {
     }
   }
   claim every strike in @strikes { strike.time + 10 <= @time }
+  // Between strikes, no errand starts or changes its beginning.
+  claim is_left_by(@strikes, @strikes.size, @errands)
+  claim every i, strike in @strikes { is_left_by(@strikes, i, strike.waves[0].before) }
   // Nobody ends up in the wrong bell.
   claim if @is_over {
     any strike in @strikes {
       strike.thing.stop == @stop and strike.notes == @tuning.memory.notes()
     }
   }
+
+// Each of these errands was under way, with the same beginning, as the first `count` strikes ended.
+spec fn is_left_by(strikes: [Strike], count: Int, errands: Errands) -> Bool {
+  every signal: Signal {
+    if errands.beginning(signal) is some(first) {
+      count > 0 and strikes[count - 1].outcome().beginning(signal) == first
+    }
+  }
+}
 
 pub fn Day.new(tuning: Tuning) -> Day { Day { tuning } }
 

@@ -42,6 +42,8 @@ fn Wave.new(sound: Sound, cause: Cause?, before: Errands, strike: Int, until: In
     result.after.by_villager.get(signal.who)?.until == until
   }
 
+  claim keeps_beginnings(result, strike)
+
   var after = before
   reactions = after.hear(sound, strike, until)
   Wave { sound, cause, before, reactions, after }
@@ -68,6 +70,16 @@ pub type Strike {
   }
   // Each wave finds the villagers where the last one left them.
   claim every i in 1..@waves.size { identical(@waves[i].before, @waves[i - 1].after) }
+  claim every wave in @waves { keeps_beginnings(wave, @number) }
+
+// An errand that was already under way keeps its beginning, and any other is this strike's.
+spec fn keeps_beginnings(wave: Wave, strike: Int) -> Bool {
+  every signal: Signal {
+    if wave.after.beginning(signal) is some(first) {
+      first == (wave.before.beginning(signal) else strike)
+    }
+  }
+}
 
 spec fn follows_from_earlier(waves: [Wave], i: Int) -> Bool {
   waves[i].cause is some(cause)
@@ -273,6 +285,10 @@ pub fn Strike.is_renewal(self, disturbance: Disturbance) -> Bool {
 
 // The number of the strike since which its villager has held to that signal without a break.
 pub fn Strike.beginning(self, disturbance: Disturbance) -> Int {
+  require disturbance.wave < @waves.size
+    and @waves[disturbance.wave].reactions.has(disturbance.signal)
+  claim never panics
+
   @waves[disturbance.wave].after.beginning(disturbance.signal)
     else panic("a reaction starts or renews an errand")
 }
