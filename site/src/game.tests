@@ -3,7 +3,7 @@
 // else have the page recognize old saves, before you write those files again.
 import codec
 import sha256
-import test_tabs { css }
+import test_tabs { BrowserTab, css }
 import ./audio/speaker { Speaker }
 import ./helpers { SilentSpeaker, follow, open_saved_game }
 import ./rules/bells { Bell, Tuning }
@@ -156,4 +156,41 @@ test "a new day never has the chord of the day before" with test_tabs {
     expect cast_bells(save.seed).memory != earlier
     earlier = cast_bells(save.seed).memory
   }
+}
+
+const at_the_inn = `{"seed":1,"moves":[{"walk":"inn"}]}`
+const nine_strokes = `{"seed":1,"moves":[{"walk":"inn"},{"strike":["soup_pot",9]}]}`
+const from_the_future = `{"version":99,"seed":1,"moves":[{"walk":"inn"}]}`
+
+// The page says so, offers no strike, hop or chord, and has left the kept text alone.
+fn expect_no_day(tab: BrowserTab, save: Str) {
+  expect tab.is_visible("Your kept day can't be read.") and tab.is_visible("Start a new day")
+  expect tab.count(css("button")) == 3 and tab.is_visible("How to play") and tab.is_visible("Mute")
+  expect tab.count(css(".map, .note")) == 0
+  expect tab.stored(:local, "clapper") == save
+}
+
+test "a save that can't be read is kept until the player agrees to a new day" with test_tabs {
+  save = each(nine_strokes, from_the_future)
+  tab = open_saved_game(save)
+  expect_no_day(tab, save)
+  tab.reload()
+  expect_no_day(tab, save)
+  follow(tab, ["Start a new day", "Cancel"])
+  expect_no_day(tab, save)
+
+  follow(tab, ["Start a new day", "Start again"])
+  bells = tab.texts(css(".bells .note"))
+  new_save = tab.stored(:local, "clapper")
+  expect tab.texts(css("#here, .clock")) == ["The Ditch", "6:00 am"] and bells.size == 20
+  tab.reload()
+  expect tab.texts(css(".bells .note")) == bells and tab.stored(:local, "clapper") == new_save
+}
+
+test "a save of version 1, or with no version, opens without a word" with test_tabs {
+  save = each(at_the_inn, `{"version":1,"seed":1,"moves":[{"walk":"inn"}]}`)
+  tab = open_saved_game(save)
+  expect tab.texts(css("#here, .clock")) == ["The Inn", "6:10 am"]
+  expect not tab.is_visible("Your kept day can't be read.")
+  expect tab.stored(:local, "clapper") == save
 }
