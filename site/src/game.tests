@@ -3,7 +3,7 @@
 // else have the page recognize old saves, before you write those files again.
 import codec
 import sha256
-import test_tabs { BrowserTab, css }
+import test_tabs { BrowserTab, css, wait }
 import ./audio/speaker { Speaker }
 import ./helpers { SilentSpeaker, follow, open_saved_game }
 import ./rules/bells { Bell, Tuning }
@@ -193,4 +193,70 @@ test "a save of version 1, or with no version, opens without a word" with test_t
   expect tab.texts(css("#here, .clock")) == ["The Inn", "6:10 am"]
   expect not tab.is_visible("Your kept day can't be read.")
   expect tab.stored(:local, "clapper") == save
+}
+
+type Damage = cut_short(keep: u16) | wrong_version(Int) | misspelled(letter: u16)
+
+// A whole day's save, spoiled in one place.
+fn damaged(damage: Damage) -> Text {
+  save = kept("school.json")
+  match damage {
+    :cut_short(keep) => save[..Int(keep) % save.size]
+    :wrong_version(number) => "\{\"version\":{if number == 1 { 2 } else { number }},{save[1..]}"
+    :misspelled(letter) => {
+      letters = List.filled_by(save.size, i => i).filter(i => save[i] is 'a'..='z')
+      at = letters[Int(letter) % letters.size]
+      "{save[..at]}X{save[at + 1..]}"
+    }
+  }
+}
+
+// Another tab's write goes unheard by one that's frozen, which finds out when it's next used.
+type Arrival = before_opening | during_a_strike | during_a_replay | unheard_until(Button)
+
+table Button | label: Str {
+  hop        | "Hop to the Forge"
+  strike     | "One stroke on the soup pot"
+  rest       | "Lie still for an hour"
+}
+
+test "whatever spoils a save, and whenever, it stays until the player agrees" (
+  damage: Damage,
+  arrival: Arrival,
+) with test_tabs, Speaker = SilentSpeaker {} {
+  set_time_limit(120s)
+  save = damaged(damage)
+  tab = open_saved_game(match arrival {
+    :before_opening => save
+    :during_a_replay => kept("abbey.json")
+    else => at_the_inn
+  })
+
+  if arrival is :during_a_strike { tab.click("Five strokes on the soup pot") }
+  if arrival is :during_a_replay { tab.click("Replay the day") }
+  tab.store(:local, "clapper", save, is_heard: arrival is not :unheard_until(_))
+  if arrival is :unheard_until(button) { tab.click(button.label) }
+  sounds = Speaker.play.calls.size
+  wait(20s)
+  expect_no_day(tab, save)
+  expect Speaker.play.calls.size == sounds
+
+  follow(tab, ["Start a new day", "Start again", "Hop to the Forge"])
+  tab.reload()
+  expect tab.texts(css("#here, .clock")) == ["The Forge", "6:10 am"]
+}
+
+test "a save is never taken for a fresh day because its moves are hidden" with test_tabs {
+  save = each("", "null", `{"seed":1,"movXs":[{"walk":"inn"}]}`, `{"seed":1,"moves":null}`)
+  expect_no_day(open_saved_game(save), save)
+}
+
+test "agreeing to forget one day doesn't forget another that was saved meanwhile" with test_tabs {
+  asked_about = each(at_the_inn, nine_strokes)
+  other = each(kept("abbey.json"), from_the_future)
+  tab = open_saved_game(asked_about)
+  tab.click(if asked_about == at_the_inn { "New day" } else { "Start a new day" })
+  tab.store(:local, "clapper", other, is_heard: each(true, false))
+  tab.click("Start again")
+  expect tab.stored(:local, "clapper") == other
 }
