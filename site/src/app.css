@@ -41,6 +41,11 @@ h1 { margin: 0 auto 0 4px; color: var(--gold); font-size: 1.4rem; font-style: it
 .columns-if-wide { display: grid; grid-template-columns: repeat(auto-fit, minmax(min(315px, 100%), 1fr)); gap: 12px 16px; }
 .choices { display: grid; align-content: start; gap: 12px; }
 
+main.no-day { display: grid; grid-template: "masthead" 36px "notice" auto / minmax(0, 440px); place-content: center; }
+.lost-day { display: grid; justify-items: start; gap: 12px; padding: 20px; border-radius: 14px; background: var(--panel); }
+.lost-day h2 { font-size: 1.45rem; outline: none; }
+.lost-day p { color: var(--muted-foreground); }
+
 /* A short, wide window has room for the news beside the choices, and not below them. */
 @media (min-width: 1360px) and (min-aspect-ratio: 2 / 1) {
   main { grid-template-columns: minmax(620px, var(--map-width)) 700px; }

@@ -33,15 +33,19 @@ claim never uses Storage.set except [
 ]
 
 view Page() {
-  <main class="dark">
+  <main class="dark" class.no-day={game.is_unreadable}>
     <svg class="sr-only" aria-hidden="true"><Places/><People/><Obstacles/></svg>
     <Masthead/>
-    <div class="valley"><Zoomable label="Map"><ValleyMap/></Zoomable></div>
-    <div class="panel" key={game.today.is_over}>
-      if game.today.is_over { <Homecoming/> } else { <Here/> }
-    </div>
-    <ChordBoard/>
-    <VillagerCard/>
+    if game.is_unreadable {
+      <LostDay/>
+    } else {
+      <div class="valley"><Zoomable label="Map"><ValleyMap/></Zoomable></div>
+      <div class="panel" key={game.today.is_over}>
+        if game.today.is_over { <Homecoming/> } else { <Here/> }
+      </div>
+      <ChordBoard/>
+      <VillagerCard/>
+    }
     <dialog.ConfirmDialog/>
     <toasts.ToastList/>
     <tooltips.Tooltips/>
@@ -61,15 +65,27 @@ view Masthead() {
     >
       <Icon name={if player.is_muted { icons.volume_x } else { icons.volume_2 }}/>
     </button>
-    <button
-      class="ghost icon"
-      aria-label="New day"
-      data-tip="New day"
-      on.click={game.start_new_day()}
-    >
-      <Icon name={icons.rotate_ccw}/>
-    </button>
+    if not game.is_unreadable {
+      <button
+        class="ghost icon"
+        aria-label="New day"
+        data-tip="New day"
+        on.click={game.start_new_day()}
+      >
+        <Icon name={icons.rotate_ccw}/>
+      </button>
+    }
   </header>
+}
+
+view LostDay() {
+  <section class="lost-day">
+    <h2 tabindex="-1" autofocus>"Your kept day can't be read."</h2>
+    <p>
+      "It may be damaged, or from another version of the game. It stays as it is until you choose."
+    </p>
+    <button class="primary" on.click={game.start_new_day()}>"Start a new day"</button>
+  </section>
 }
 
 view Here() {

@@ -142,13 +142,25 @@ test "two tabs play the same day" {
   expect first.texts(css(".bells .note")) == second.texts(css(".bells .note"))
 }
 
-test "the game can be played if its save is damaged, or there's no room to save" {
-  tab = open_blank_tab()
-  tab.store(:local, "clapper", "not a game")
-  tab.visit("/")
+test "a damaged save can be given up for a new day, even if there's no room to save" {
+  tab = open_saved_game("not a game")
   tab.set_storage_full(each(false, true))
+  follow(tab, ["Start a new day", "Start again"])
   follow(tab, ["One stroke on the horseshoe", "Hop to the Orchard"])
   expect tab.texts(css("#here, .clock")) == ["The Orchard", "6:20 am"]
+}
+
+test "the game can be played if there's no room to save, from the start or later" {
+  tab = open_blank_tab()
+  tab.set_storage_full(each(false, true))
+  tab.visit("/")
+  bells = tab.texts(css(".bells .note"))
+  tab.set_storage_full(true)
+  follow(tab, ["One stroke on the horseshoe", "New day", "Cancel", "Hop to the Orchard"])
+  expect tab.texts(css("#here, .clock")) == ["The Orchard", "6:20 am"]
+  expect tab.texts(css(".bells .note")) == bells
+  follow(tab, ["New day", "Start again", "Hop to the Inn"])
+  expect tab.texts(css("#here, .clock")) == ["The Inn", "6:10 am"]
 }
 
 test "a day in progress is only given up after asking" {

@@ -10,19 +10,53 @@ import ./rules/day { Move, play_all }
 import ./rules/valley { Stop, road_between }
 import ./words/phrases { capitalized }
 
+const save_key = "clapper"
+
+// A change to what a seed and its moves mean needs a new version.
+const rules_version = 1
+
 // The day is worked out afresh from these, so a saved game can't hold what the rules forbid.
-data SavedGame { seed: Int, moves: List<Move> = [] }
+// `version` is that of the rules that the day was begun under.
+data SavedGame { version: Int = 1, seed: Int, moves: List<Move> = [] }
 SavedGame is Json
 
-fn new_game() -> SavedGame { SavedGame { seed: Random.below(1_000_000_000) } }
+fn new_game() -> SavedGame {
+  SavedGame { version: rules_version, seed: Random.below(1_000_000_000) }
+}
+
+fn read_save(text: Str) -> SavedGame? {
+  claim if result is some(save) { save.version == rules_version }
+
+  save = try json.try_decode<SavedGame>(text)
+  if save.version != rules_version { return none }
+  if not save.moves.is_empty() { return save }
+
+  // A field that's garbled is skipped, so lost moves could pass for a day that hasn't begun.
+  _ = json.decode_strict<SavedGame>(text) catch _ { return none }
+  save
+}
 
 var first_game = new_game()
 
-live saved = storage.slot("clapper", @first_game, on.outside_change: playback.skip())
+live saved =
+  storage.slot(save_key, @first_game, from_text: read_save, on.outside_change: playback.skip())
+
+// While this is true there's no day to play, and `today` is a stand-in that mustn't be shown. A new
+// day that there was no room to save over the unreadable text is played all the same.
+pub live is_unreadable = @saved.is_unreadable and not @saved.has_failed
 
 // The chord can be heard before the first move, so it has to be kept from the start.
 task keep_first_game {
+  run while not @is_unreadable
+
   if @saved.found is none { @saved.set(@first_game) }
+}
+
+// The slot doesn't count an unreadable save as an outside change.
+task stop_playback {
+  run while @is_unreadable
+
+  playback.skip()
 }
 
 pub live today = play_all(cast_bells(@saved.value.seed), @saved.value.moves)
@@ -34,6 +68,10 @@ pub live shown_errands = playback.errands else @today.errands
 
 pub fn play(move: Move) {
   playback.skip()
+
+  // A tab that was frozen may have missed another's save.
+  @saved.read_again()
+  if @is_unreadable { return }
   if not @today.allows(move) {
     if move is :walk(to) { explain_refusal(to) }
     return
@@ -55,9 +93,24 @@ fn explain_refusal(to: Stop) {
 pub action start_new_day() {
   skip if running
 
+  @saved.read_again()
+  kept = Storage.get(:local, save_key)
+  (question, detail) = warning()
+  if not await dialog.confirm(question, detail: detail, accept: "Start again") { return }
+
+  // The player hasn't agreed to forget anything that was saved since they were asked.
+  if Storage.get(:local, save_key) == kept { return forget_day() }
+  @saved.read_again()
+  toasts.show("Another tab has just changed your kept day, so it hasn't been forgotten.")
+}
+
+fn warning() -> (Text, Text) {
+  if @is_unreadable {
+    return ("Give up on your kept day?", "You'll wake in the ditch, and a new day will replace it.")
+  }
+
   question = if @today.is_over { "Forget this day and its tale?" } else { "Give up on this day?" }
-  detail = "You'll wake in the ditch with a different chord, and today will be forgotten."
-  if await dialog.confirm(question, detail: detail, accept: "Start again") { forget_day() }
+  (question, "You'll wake in the ditch with a different chord, and today will be forgotten.")
 }
 
 pub fn forget_day() {

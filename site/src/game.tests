@@ -1,6 +1,6 @@
 // A save is only a seed and its moves, so the files in kept/ record what saves have meant so far.
 // If a test here fails, the days that players have kept would turn into others. Undo the change, or
-// else have the page recognize old saves, before you write those files again.
+// else give the rules a new version, before you write those files again.
 import codec
 import sha256
 import test_tabs { BrowserTab, css, wait }
@@ -20,6 +20,9 @@ fn kept(name: Str) -> Text {
   (_, bytes) = kept_files.first_where(file => file.0 == name) else panic("no such file in kept/")
   bytes.utf8_lossy().trim()
 }
+
+// The kept saves are from before saves had a version.
+fn with_version(version: Int, save: Str) -> Text { "\{\"version\":{version},{save[1..]}" }
 
 fn bells_in_words(tuning: Tuning) -> Text {
   chords = Bell.all.map(bell => tuning.chord_of(bell).notes().map(note => note.name).join(" "))
@@ -91,11 +94,11 @@ fn expect_lines(found: [Text], name: Str) {
   expect found.size == expected.lines().size
 }
 
-test "a kept save plays back as the same day, and is written the same way" {
+test "a kept save plays back as the same day, and is written as version 1" {
   for bell in Bell.all {
-    save = json.decode<SavedGame>(kept("{bell.name}.json"))
+    save = read_save(kept("{bell.name}.json")) else panic("a kept save can't be read")
     expect_lines(transcript(play_all(cast_bells(save.seed), save.moves)), "{bell.name}.txt")
-    expect json.encode(save) == kept("{bell.name}.json")
+    expect json.encode(save) == with_version(1, kept("{bell.name}.json"))
   }
 }
 
@@ -133,7 +136,7 @@ test "the page goes on from a kept day, and saves each kind of move as it always
     "Lie still for an hour",
     "Stay for good",
   ])
-  expect tab.stored(:local, "clapper") == kept("school.json")
+  expect tab.stored(:local, "clapper") == with_version(1, kept("school.json"))
 }
 
 test "a save gains nothing by moves that the rules forbid" with test_tabs {
@@ -183,6 +186,7 @@ test "a save that can't be read is kept until the player agrees to a new day" wi
   bells = tab.texts(css(".bells .note"))
   new_save = tab.stored(:local, "clapper")
   expect tab.texts(css("#here, .clock")) == ["The Ditch", "6:00 am"] and bells.size == 20
+  expect new_save is some(text) and text.starts_with(`{"version":1,`)
   tab.reload()
   expect tab.texts(css(".bells .note")) == bells and tab.stored(:local, "clapper") == new_save
 }
@@ -202,7 +206,7 @@ fn damaged(damage: Damage) -> Text {
   save = kept("school.json")
   match damage {
     :cut_short(keep) => save[..Int(keep) % save.size]
-    :wrong_version(number) => "\{\"version\":{if number == 1 { 2 } else { number }},{save[1..]}"
+    :wrong_version(number) => with_version(if number == 1 { 2 } else { number }, save)
     :misspelled(letter) => {
       letters = List.filled_by(save.size, i => i).filter(i => save[i] is 'a'..='z')
       at = letters[Int(letter) % letters.size]
@@ -211,21 +215,24 @@ fn damaged(damage: Damage) -> Text {
   }
 }
 
+test "no spoiled save is read" (damage: Damage) { expect read_save(damaged(damage)) is none }
+
 // Another tab's write goes unheard by one that's frozen, which finds out when it's next used.
-type Arrival = before_opening | during_a_strike | during_a_replay | unheard_until(Button)
+type Arrival = before_opening | during_a_strike | during_a_replay | at_a_card | unheard_until(Text)
 
-table Button | label: Str {
-  hop        | "Hop to the Forge"
-  strike     | "One stroke on the soup pot"
-  rest       | "Lie still for an hour"
-}
-
-test "whatever spoils a save, and whenever, it stays until the player agrees" (
-  damage: Damage,
-  arrival: Arrival,
-) with test_tabs, Speaker = SilentSpeaker {} {
+test "whatever spoils a save, and whenever, it stays until the player agrees"
+    with test_tabs, Speaker = SilentSpeaker {} {
   set_time_limit(120s)
-  save = damaged(damage)
+  save = damaged(each(Damage.cut_short(100), :wrong_version(0), :misspelled(6)))
+  arrival: Arrival = each(
+    :before_opening,
+    :during_a_strike,
+    :during_a_replay,
+    :at_a_card,
+    :unheard_until("Hop to the Forge"),
+    :unheard_until("One stroke on the soup pot"),
+    :unheard_until("Lie still for an hour"),
+  )
   tab = open_saved_game(match arrival {
     :before_opening => save
     :during_a_replay => kept("abbey.json")
@@ -234,14 +241,17 @@ test "whatever spoils a save, and whenever, it stays until the player agrees" (
 
   if arrival is :during_a_strike { tab.click("Five strokes on the soup pot") }
   if arrival is :during_a_replay { tab.click("Replay the day") }
+  if arrival is :at_a_card { tab.click("Tam the shepherd") }
   tab.store(:local, "clapper", save, is_heard: arrival is not :unheard_until(_))
-  if arrival is :unheard_until(button) { tab.click(button.label) }
+  if arrival is :unheard_until(button) { tab.click(button) }
   sounds = Speaker.play.calls.size
   wait(20s)
   expect_no_day(tab, save)
   expect Speaker.play.calls.size == sounds
 
-  follow(tab, ["Start a new day", "Start again", "Hop to the Forge"])
+  follow(tab, ["Start a new day", "Start again"])
+  expect tab.count(css("dialog")) == 0
+  tab.click("Hop to the Forge")
   tab.reload()
   expect tab.texts(css("#here, .clock")) == ["The Forge", "6:10 am"]
 }
@@ -259,4 +269,26 @@ test "agreeing to forget one day doesn't forget another that was saved meanwhile
   tab.store(:local, "clapper", other, is_heard: each(true, false))
   tab.click("Start again")
   expect tab.stored(:local, "clapper") == other
+}
+
+test "the day comes back if another tab mends its save, and a new one if that's removed"
+    with test_tabs {
+  tab = open_saved_game(nine_strokes)
+  tab.store(:local, "clapper", at_the_inn)
+  expect tab.texts(css("#here, .clock")) == ["The Inn", "6:10 am"]
+  tab.store(:local, "clapper", nine_strokes)
+  tab.store(:local, "clapper", none)
+  bells = tab.texts(css(".bells .note"))
+  tab.reload()
+  expect tab.texts(css(".bells .note")) == bells and bells.size == 20
+}
+
+test "a day that there was no room for isn't saved over another tab's" with test_tabs {
+  tab = open_saved_game(at_the_inn)
+  tab.set_storage_full(true)
+  tab.click("Hop to the Forge")
+  tab.set_storage_full(false)
+  tab.store(:local, "clapper", from_the_future)
+  tab.click("Hop to the Ditch")
+  expect tab.stored(:local, "clapper") == from_the_future
 }

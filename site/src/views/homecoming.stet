@@ -12,7 +12,7 @@ import ./symbols { Token }
 
 fn stay() {
   game.play(:stay_for_good)
-  player.play_chord(game.today.tuning.memory)
+  if game.today.is_over { player.play_chord(game.today.tuning.memory) }
 }
 
 pub view Invitation() {

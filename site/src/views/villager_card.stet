@@ -14,6 +14,12 @@ var chosen: Villager? = none
 
 pub fn open(villager: Villager) { @chosen = villager }
 
+task close_with_the_day {
+  run while game.is_unreadable
+
+  @chosen = none
+}
+
 pub view VillagerCard() {
   villager = @chosen else return
 
