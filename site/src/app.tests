@@ -1,3 +1,4 @@
+import sim { always }
 import test_tabs { BrowserTab, css, in_row, open_blank_tab, open_tab, wait }
 import ./audio/speaker { Cue }
 import ./helpers { SilentSpeaker, follow, is_drawn_at, open_known_game, open_saved_game }
@@ -92,6 +93,21 @@ test "the roads say why they're shut, and how long they'll stay open" {
   expect tab.texts(css(".roads p"))[0]
     == "Geese hold the lane. They follow Wren anywhere, even to dinner."
   expect tab.is_disabled("Hop to the Ditch") and tab.count(css(".thought, .no-entry")) == 0
+}
+
+test "from the moment of a strike, the page offers the roads that it leaves open"
+    with Speaker = SilentSpeaker {} {
+  tab = open_known_game()
+  follow(tab, ["Hop to the Forge"])
+  tab.click("Five strokes on the anvil")
+  always(
+    () => {
+      tab.texts(css(".roads button:not([disabled])")) == ["Ditch", "Pasture"]
+        and tab.texts(css(".stop.near")) == ["Ditch", "Pasture"]
+        and tab.texts(css(".roads p"))[1].starts_with("Marta is blocking the High Street")
+    },
+    () => wait(20s),
+  )
 }
 
 test "the village's clues narrow five bells down to three" {
