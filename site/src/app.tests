@@ -274,6 +274,16 @@ test "the map draws people where the rules have them, and the sky follows the cl
   expect tab.count(css(".shade.night")) == 1
 }
 
+// The list, its words and the map's signposts all offer the model's exits, and no others.
+fn offers_just(tab: BrowserTab, model: Model) -> Bool {
+  exits = model.exits().map(stop => Text(stop.label))
+  lines = tab.texts(css(".roads p"))
+  tab.texts(css(".roads button:not([disabled])")) == exits
+    and tab.texts(css(".stop.near")).sorted() == exits.sorted()
+    and lines.map(line => line.contains(" is open"))
+      == tab.texts(css(".roads button")).map(label => exits.has(label))
+}
+
 test "all day long, the page shows the model's hearers, news and roads"
     with Speaker = SilentSpeaker {} {
   set_time_limit(120s)
@@ -291,7 +301,8 @@ test "all day long, the page shows the model's hearers, news and roads"
       card = ".things li:has([aria-label='One stroke on the {thing.label}'])"
       expect tab.texts(css("{card} .hearers button"))
         == hearers.map(one => Text(one.signal.who.label))
-      follow(tab, [expected_headline(chapter)])
+      tab.click(expected_headline(chapter))
+      always(() => offers_just(tab, expected), () => wait(20s))
       expect tab.texts(css(".reactions li")) == chapter.reactions.map(expected_account)
     } else {
       tab.click(if move is :walk(to) { "Hop to the {to.label}" } else { "Lie still for an hour" })
@@ -299,8 +310,7 @@ test "all day long, the page shows the model's hearers, news and roads"
 
     expect tab.texts(css("#here, .clock"))
       == ["The {expected.stop.label}", clock_time(expected.time)]
-    expect tab.texts(css(".roads button:not([disabled])"))
-      == expected.exits().map(stop => Text(stop.label))
+    expect offers_just(tab, expected)
   }
 
   tab.click("Stay for good")
