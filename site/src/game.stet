@@ -62,7 +62,8 @@ task stop_playback {
 pub live today = play_all(cast_bells(@saved.value.seed), @saved.value.moves)
 pub live clues = Clues(@today)
 
-// These differ from the day's own while a strike is being played out.
+// These differ from the day's own while a strike is being played out, so they're only for
+// villagers and scenery. What the page offers has to come from `today`.
 pub live shown_stop = playback.progress?.strike.thing.stop else @today.stop
 pub live shown_errands = playback.errands else @today.errands
 

@@ -2,7 +2,7 @@
 import icons { Icon }
 import ../art/props { Prop }
 import ../game
-import ../rules/valley { Point, Road, Stop, height, road_between, width }
+import ../rules/valley { Point, Road, Stop, height, width }
 import ../rules/villagers { Meaning, Signal, Villager }
 import ./earshot { Earshot }
 import ./sky { Nightfall, Sky }
@@ -62,14 +62,11 @@ view RoadLine(road: Road) {
 
 // This is a shortcut for the pointer. The keyboard uses the list of roads.
 view Signpost(stop: Stop) {
-  live is_near =
-    road_between(game.today.stop, stop) is some(road) and game.shown_errands.is_open(road)
-
   <g
     id="stop-{stop.name}"
     class="stop"
     role="presentation"
-    class.near={@is_near and not game.today.is_over}
+    class.near={game.today.allows(:walk(stop))}
     transform="translate({stop.at.x} {stop.at.y})"
     on.click={game.play(:walk(stop))}
   >

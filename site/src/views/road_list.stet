@@ -42,7 +42,7 @@ pub view RoadList() {
 }
 
 view Way(road: Road, stop: Stop) {
-  live is_open = game.shown_errands.is_open(road)
+  live is_open = game.today.allows(:walk(stop))
 
   fn hop() {
     game.play(:walk(stop))
@@ -54,6 +54,6 @@ view Way(road: Road, stop: Stop) {
       <Icon name={if @is_open { icons.arrow_right } else { icons.lock }}/>
       {stop.label}
     </button>
-    <p>{condition(road, game.shown_errands)}</p>
+    <p>{condition(road, game.today.errands)}</p>
   </li>
 }
