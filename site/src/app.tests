@@ -81,7 +81,7 @@ test "the roads say why they're shut, and how long they'll stay open" {
   follow(tab, ["Four strokes on the milk churn"])
   expect tab.texts(css(".roads p")) == [
     "The cart track is open.",
-    "Wren is blocking Cinder Lane, on account of a flood.",
+    "Wren is blocking Cinder Lane until 7:10 am, on account of a flood.",
     "Goose Lane is open until 7:10 am.",
   ]
   expect tab.is_disabled("Hop to the Forge") and tab.count(css("#road-cinder_lane .no-entry")) == 1
@@ -104,10 +104,34 @@ test "from the moment of a strike, the page offers the roads that it leaves open
     () => {
       tab.texts(css(".roads button:not([disabled])")) == ["Ditch", "Pasture"]
         and tab.texts(css(".stop.near")) == ["Ditch", "Pasture"]
-        and tab.texts(css(".roads p"))[1].starts_with("Marta is blocking the High Street")
+        and tab.texts(css(".roads p"))[1]
+          == "Marta is blocking the High Street until 7:20 am, on account of a wedding."
     },
     () => wait(20s),
   )
+}
+
+test "a shut road gives its obstacle, and then whoever blocks it" with Speaker = SilentSpeaker {} {
+  tab = open_known_game()
+  follow(tab, ["Hop to the Forge", "Three strokes on the anvil", "Hop to the Pasture"])
+  expect tab.texts(css("li:has([aria-label='Hop to the Watchtower']) p")) == [
+    "The barrier is down. Pike would lift it for a fire. "
+      + "Tam is blocking the tower track until 7:20 am, on account of a wolf.",
+  ]
+}
+
+test "a road that two people block names both" with Speaker = SilentSpeaker {} {
+  tab = open_known_game()
+  follow(tab, [
+    "Four strokes on the milk churn",
+    "Hop to the Orchard",
+    "Five strokes on the cider vat",
+    "Hop to the Ditch",
+  ])
+  expect tab.texts(css("li:has([aria-label='Hop to the Forge']) p")) == [
+    "Wren is blocking Cinder Lane until 7:10 am, on account of a flood. "
+      + "Bram is blocking Cinder Lane until 7:30 am, on account of a fire.",
+  ]
 }
 
 test "the village's clues narrow five bells down to three" {
