@@ -109,9 +109,17 @@ pub fn Errands.finish_by(edit self, time: Int) {
   @by_villager.retain((_, errand) => errand.until > time)
 }
 
-// The errand that stands in a road's way, if there is one.
-pub fn Errands.blocking(self, road: Road) -> Signal? {
-  Signal.all.first_where(signal => road_closed_by(signal) == road and @is_running(signal))
+// The errands that stand in a road's way, with the soonest to end first.
+pub fn Errands.blocking(self, road: Road) -> List<Errand> {
+  claim every errand: Errand {
+    result.has(errand)
+      == (road_closed_by(errand.signal) == road and @of(errand.signal.who) == errand)
+  }
+
+  claim every i in 1..result.size { result[i - 1].until <= result[i].until }
+
+  signals = Signal.all.filter(signal => road_closed_by(signal) == road and @is_running(signal))
+  signals.filter_map(signal => @of(signal.who)).sorted_by(errand => errand.until)
 }
 
 // Whether a road is free of its usual obstacle.
@@ -125,7 +133,7 @@ pub fn Errands.is_open(self, road: Road) -> Bool {
   spec is_blocked = any signal: Signal { road_closed_by(signal) == road and @is_running(signal) }
   claim result == ((road.obstacle is none or is_opened) and not is_blocked)
 
-  @clears(road) and @blocking(road) is none
+  @clears(road) and @blocking(road).is_empty()
 }
 
 // When a road will next open or shut if nothing more is struck, or none if it never will.

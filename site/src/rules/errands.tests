@@ -37,7 +37,8 @@ test "one errand can close what another has opened" {
   var errands = Errands {}
   errands.tell(:hob_flood, 90)
   errands.tell(:osk_flood, 60)
-  expect not errands.is_open(:causeway) and errands.blocking(:causeway) == :osk_flood
+  expect not errands.is_open(:causeway)
+    and errands.blocking(:causeway).map(errand => errand.signal) == [:osk_flood]
   expect errands.next_change(:causeway) == 60
   errands.tell(:osk_dinner, 70)
   expect errands.is_open(:causeway) and errands.next_change(:causeway) == 90

@@ -53,7 +53,7 @@ view RoadLine(road: Road) {
           href="#obstacle-{road.name}"
         />
       }
-      if game.shown_errands.blocking(road) is not none {
+      if not game.shown_errands.blocking(road).is_empty() {
         <g class="no-entry"><circle r="8"/><path d="M -4 0 H 4"/></g>
       }
     </g>

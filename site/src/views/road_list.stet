@@ -7,16 +7,23 @@ import ../words/lines { hint_for }
 import ../words/phrases { capitalized, clock_time }
 
 fn condition(road: Road, errands: Errands) -> Text {
-  until = errands.next_change(road).map(time => " until {clock_time(time)}") else ""
+  if errands.is_open(road) {
+    until = errands.next_change(road).map(time => " until {clock_time(time)}") else ""
+    return "{capitalized(road.label)} is open{until}."
+  }
+
+  var reasons = List<Text>()
   if not errands.clears(road) and road.obstacle is some(obstacle) {
-    return "{obstacle} {hint_for(road)}"
+    reasons.push("{obstacle} {hint_for(road)}")
   }
 
-  if errands.blocking(road) is some(signal) {
-    return "{signal.who.label} is blocking {road.label}, on account of {signal.meaning.label}."
+  for errand in errands.blocking(road) {
+    (who, meaning) = (errand.signal.who.label, errand.signal.meaning.label)
+    until = clock_time(errand.until)
+    reasons.push("{who} is blocking {road.label} until {until}, on account of {meaning}.")
   }
 
-  "{capitalized(road.label)} is open{until}."
+  reasons.join(" ")
 }
 
 pub view RoadList() {
