@@ -226,3 +226,23 @@ test "an errand that was interrupted, or ran out, begins afresh" {
   tab = open_day(1, [dinner_call] + between + [dinner_call, :rest] + way_home)
   expect tab.texts(css("#strike-3 small")) == ["Begun by strike 3"]
 }
+
+// The sky and the shade over the valley are both those of this part of the day.
+fn is_lit_as(tab: BrowserTab, light: Str) -> Bool {
+  tab.count(css(".{light} > .sun, .shade.{light}")) == 2
+}
+
+test "a strike replays under its own sky, and the ending's comes back" {
+  tab = open_late_ending()
+  expect is_lit_as(tab, "night")
+  tab.click("Replay strike 1")
+  expect is_lit_as(tab, "dawn")
+  tab.click("Replay strike 4")
+  expect is_lit_as(tab, "night")
+  tab.click("Replay the day")
+  expect is_lit_as(tab, "dawn")
+  tab.click("Stop the replay")
+  expect is_lit_as(tab, "night")
+  follow(tab, ["Replay strike 1"])
+  expect is_lit_as(tab, "night")
+}
