@@ -1,5 +1,5 @@
 import json
-import test_tabs { BrowserTab, css, wait }
+import test_tabs { BrowserTab, becomes_true, css, wait }
 import ../audio/speaker { Speaker }
 import ../helpers { SilentSpeaker, follow, is_drawn_at, open_known_game, open_saved_game }
 import ../rules/casting { cast_bells }
@@ -245,4 +245,44 @@ test "a strike replays under its own sky, and the ending's comes back" {
   expect is_lit_as(tab, "night")
   follow(tab, ["Replay strike 1"])
   expect is_lit_as(tab, "night")
+}
+
+fn sky(tab: BrowserTab) -> List<Text?> {
+  [
+    tab.attribute(css("g:has(> .sun)"), "class"),
+    tab.attribute(css(".sun"), "style"),
+    tab.attribute(css(".shade"), "class"),
+  ]
+}
+
+test "at any hour, a strike replays under the sky that it was struck under" {
+  set_time_limit(120s)
+  tab = open_known_game()
+  var skies = List<List<Text?>>()
+  for _ in 0..8 {
+    skies.push(sky(tab))
+    tab.click("Two strokes on the horseshoe")
+    for _ in 0..3 { tab.click("Lie still for an hour") }
+  }
+
+  for (stop, strike) in [
+    ("Inn", "Three strokes on the copper pan"),
+    ("Mill", "One stroke on the mill wheel"),
+    ("Drowned Chapel", "One stroke on the chapel bell"),
+  ] {
+    tab.click("Hop to the {stop}")
+    skies.push(sky(tab))
+    tab.click(strike)
+  }
+
+  tab.click("Stay for good")
+  at_the_end = sky(tab)
+  tab.click("Replay the day")
+  for i, expected in skies {
+    expect becomes_true(10s, () => tab.count(css("#strike-{i + 1}.playing")) == 1)
+    expect sky(tab) == expected
+  }
+
+  wait(20s)
+  expect sky(tab) == at_the_end and Set.of(skies + [at_the_end]).size == 12
 }
