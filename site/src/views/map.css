@@ -1,4 +1,8 @@
 .map { display: block; width: 100%; user-select: none; }
+
+/* A replayed strike can be over in a second, so its sky can't take long to come. */
+.ended { --sky-fade: 0.3s; }
+
 text { text-anchor: middle; fill: var(--ink); }
 
 .verge, .surface { fill: none; stroke-linecap: round; transition: all 0.6s; }

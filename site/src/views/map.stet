@@ -10,8 +10,14 @@ import ./symbols { meaning_icon }
 import ./villager_card
 
 pub view ValleyMap() {
-  <svg class="map" viewBox="0 0 {width} {height}" role="group" aria-label="The valley">
-    <Sky time={game.today.time}/>
+  <svg
+    class="map"
+    class.ended={game.today.is_over}
+    viewBox="0 0 {width} {height}"
+    role="group"
+    aria-label="The valley"
+  >
+    <Sky time={game.shown_time}/>
     <image href="/landscape.svg" width={width} height={height}/>
     for road in Road.all { <RoadLine road={road}/> }
     for stop in Stop.all {
@@ -21,7 +27,7 @@ pub view ValleyMap() {
     for signal in Signal.all if game.shown_errands.is_running(signal) {
       <g class="prop" transform="translate({signal.to.x} {signal.to.y})"><Prop signal={signal}/></g>
     }
-    <Nightfall time={game.today.time}/>
+    <Nightfall time={game.shown_time}/>
     <Earshot/>
     for stop in Stop.all { <Signpost stop={stop}/> }
     for villager in Villager.all { <Figure villager={villager}/> }
