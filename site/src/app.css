@@ -18,6 +18,9 @@ main {
 /* The zoom buttons go in the sky, where they hide nothing. */
 .valley :global(div:has(> button)) { inset: 6px 6px auto auto; scale: 0.8; transform-origin: top right; }
 
+/* The window is scrolled to whoever gets the focus, so the map can't still be gliding there. */
+.valley :global(div:has(> .map .figure:focus)) { transition: none; }
+
 .masthead { grid-area: masthead; display: flex; align-items: center; }
 h1 { margin: 0 auto 0 4px; color: var(--gold); font-size: 1.4rem; font-style: italic; font-weight: 500; }
 

@@ -1,5 +1,4 @@
 import icons { Icon }
-import extra/zoomable { Zoomable }
 import widgets/dialog
 import widgets/toasts
 import widgets/tooltips
@@ -39,7 +38,7 @@ view Page() {
     if game.is_unreadable {
       <LostDay/>
     } else {
-      <div class="valley"><Zoomable label="Map"><ValleyMap/></Zoomable></div>
+      <div class="valley"><ValleyMap/></div>
       <div class="panel" key={game.today.is_over}>
         if game.today.is_over { <Homecoming/> } else { <Here/> }
       </div>

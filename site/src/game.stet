@@ -68,8 +68,11 @@ pub live shown_stop = playback.progress?.strike.thing.stop else @today.stop
 pub live shown_errands = playback.errands else @today.errands
 
 // Only a replay turns the clock back.
-pub live shown_time =
-  if @today.is_over and playback.progress is some(now) { now.strike.time } else { @today.time }
+pub live shown_time = if @today.is_over and playback.progress is some(now) {
+  now.strike.time
+} else {
+  @today.time
+}
 
 pub fn play(move: Move) {
   playback.skip()

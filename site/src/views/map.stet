@@ -1,5 +1,6 @@
 // The map of the valley.
 import icons { Icon }
+import extra/zoomable { Zoom, Zoomable }
 import ../art/props { Prop }
 import ../game
 import ../rules/valley { Point, Road, Stop, height, width }
@@ -10,6 +11,12 @@ import ./symbols { meaning_icon }
 import ./villager_card
 
 pub view ValleyMap() {
+  var zoom = Zoom()
+
+  <Zoomable label="Map" zoom={edit @zoom}><Scene zoom={edit @zoom}/></Zoomable>
+}
+
+view Scene(edit zoom: Zoom) {
   <svg
     class="map"
     class.ended={game.today.is_over}
@@ -30,7 +37,7 @@ pub view ValleyMap() {
     <Nightfall time={game.shown_time}/>
     <Earshot/>
     for stop in Stop.all { <Signpost stop={stop}/> }
-    for villager in Villager.all { <Figure villager={villager}/> }
+    for villager in Villager.all { <Figure villager={villager} zoom={edit @zoom}/> }
     <Clapper at={game.shown_stop.at}/>
   </svg>
 }
@@ -85,8 +92,43 @@ view Signpost(stop: Stop) {
   </g>
 }
 
-view Figure(villager: Villager) {
+// In paces, a figure's middle is this far above their feet, and their name and thought reach this
+// far from it. That allows for a phone, where they're drawn larger.
+const figure_rise = 20
+const figure_half_width = 45
+const figure_half_height = 62
+
+// Puts a figure in the middle of the frame, or as near as the map's edges allow, unless all of them
+// shows already. A Zoom's x and y are shares of the map's width and height.
+fn showing(feet: Point, zoom: Zoom) -> Zoom {
+  (x, y) = (F64(feet.x) / width, F64(feet.y - figure_rise) / height)
+  half_frame = 0.5 / zoom.scale
+  fits_across = (x - zoom.x).abs() + F64(figure_half_width) / width <= half_frame
+  fits_down = (y - zoom.y).abs() + F64(figure_half_height) / height <= half_frame
+  if fits_across and fits_down { return zoom }
+
+  (least, most) = (half_frame, 1.0 - half_frame)
+  Zoom(scale: zoom.scale, x: x.clamp(least, most), y: y.clamp(least, most))
+}
+
+view Figure(villager: Villager, edit zoom: Zoom) {
   live at = game.shown_errands.position(villager)
+  var has_focus = false
+  var is_pressed = false
+
+  // A press gives the focus too, but to pan then would move them out from under the pointer.
+  task keep_in_view {
+    run while @has_focus and not @is_pressed
+    restart on @at
+
+    panned = showing(@at, @zoom)
+    if panned == @zoom { return }
+    @zoom = panned
+
+    // The browser has scrolled the window toward where they were before the map moved.
+    await next_draw()
+    Window.scroll_into_view("villager-{villager.name}")
+  }
 
   <g
     id="villager-{villager.name}"
@@ -95,6 +137,12 @@ view Figure(villager: Villager) {
     role="button"
     tabindex="0"
     aria-label="{villager.label} the {villager.trade}"
+    on.mousedown={@is_pressed = true}
+    on.focus={@has_focus = true}
+    on.blur={
+      @has_focus = false
+      @is_pressed = false
+    }
     on.click={villager_card.open(villager)}
     on.keydown.enter.prevent={villager_card.open(villager)}
     on.keydown.space.prevent={villager_card.open(villager)}

@@ -16,11 +16,11 @@ fn is_in_view(tab: BrowserTab, villager: Villager) -> Bool {
 
 fn tab_to(tab: BrowserTab, villager: Villager, key: Str = "tab") {
   for _ in 0..20 {
-    if not tab.is_focused(css("#villager-{villager.name}")) { tab.press(key) }
+    if tab.is_focused(css("#villager-{villager.name}")) { return }
+    tab.press(key)
   }
 
-  expect tab.is_focused(css("#villager-{villager.name}"))
-  wait(2s)
+  panic("the focus never reached {villager.label}")
 }
 
 test "a zoomed map brings the villager who has the focus into view" {
