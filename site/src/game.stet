@@ -31,9 +31,11 @@ fn read_save(text: Str) -> SavedGame? {
   if save.version != rules_version { return none }
   if not save.moves.is_empty() { return save }
 
-  // A field that's garbled is skipped, so lost moves could pass for a day that hasn't begun.
-  _ = json.decode_strict<SavedGame>(text) catch _ { return none }
-  save
+  // A garbled field is skipped, and a null is taken for an empty list, so lost moves could pass for
+  // a day that hasn't begun. json.decode_strict would tell, but adds a quarter to the download.
+  fields = try json.try_decode<Map<Text, json.RawJson>>(text)
+  is_intact = fields.all((name, _) => name is "version" | "seed" | "moves")
+  if is_intact and not text.contains("null") { save } else { none }
 }
 
 var first_game = new_game()
