@@ -46,12 +46,9 @@ proof fn traces_back(day: Day, signal: Signal, strike: Int, wave: Int) {
   prove heard.before.beginning(signal) == number
   if wave > 0 {
     traces_back(day, signal, strike, wave - 1)
-    prove dates_from(number - 1, signal, day.strikes, strike, wave - 1)
   } else {
-    prove strike > 0 and day.strikes[strike - 1].outcome().beginning(signal) == number
     last = day.strikes[strike - 1].waves.size - 1
     traces_back(day, signal, strike - 1, last)
-    prove dates_from(number - 1, signal, day.strikes, strike - 1, last)
   }
 }
 
