@@ -120,6 +120,14 @@ test "a shut road gives its obstacle, and then whoever blocks it" with Speaker =
   ]
 }
 
+test "the school path's hint says that Miss Quill is too far off" with Speaker = SilentSpeaker {} {
+  tab = open_known_game()
+  follow(tab, ["One stroke on the horseshoe", "Hop to the Orchard"])
+  expect tab.texts(css("li:has([aria-label='Hop to the Schoolhouse']) p")) == [
+    "The gate is locked for lessons. Miss Quill would open it for a fire. Coax her closer first.",
+  ]
+}
+
 test "a road that two people block names both" with Speaker = SilentSpeaker {} {
   tab = open_known_game()
   follow(tab, [

@@ -22,7 +22,7 @@ pub table hint_for(road: Road) -> Str {
   :goose_lane  => "They follow Wren anywhere, even to dinner."
   :drove       => "Tam would move them for a wolf."
   :ferry       => "Osk rows only for weddings."
-  :school_path => "Miss Quill would open it for a fire."
+  :school_path => "Miss Quill would open it for a fire. Coax her closer first."
   :cliff_path  => "Ives comes down for dinner, if a horn carries that far."
   :tower_track => "Pike would lift it for a fire."
   :abbey_steps => "Agnes opens it for funerals. Coax her closer first."
