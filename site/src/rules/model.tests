@@ -2,6 +2,7 @@
 // with the real rules, so don't have it call their functions.
 import random { Rng }
 import ./bells { Tuning }
+import ./dares { Dare }
 import ./day { Move }
 import ./notes { Note }
 import ./sounds { Call, Sound, Strokes }
@@ -56,7 +57,8 @@ pub fn beginning(story: [Chapter], chapter: Int, reaction: Int) -> Int {
   first + 1
 }
 
-// `heard` has the signal that each villager last acted on, and when.
+// `heard` has the signal that each villager last acted on, and when. `aftermaths` has the errands
+// that were under way as each strike's ten minutes ended.
 pub data Model {
   tuning: Tuning,
   time: Int = 360,
@@ -64,6 +66,7 @@ pub data Model {
   is_over: Bool = false,
   heard: Map<Villager, (Signal, Int)> = Map(),
   story: List<Chapter> = [],
+  aftermaths: List<List<Signal>> = [],
 }
 
 pub fn Model.errand(self, villager: Villager) -> Signal? {
@@ -169,9 +172,34 @@ pub fn Model.play(edit self, move: Move) {
     :strike(thing, strokes) => if thing.stop == @stop {
       @strike(thing, strokes)
       @time += 10
+      @aftermaths.push(Villager.all.filter_map(villager => @errand(villager)))
     }
     :rest => @time += 60
     :stay_for_good => @is_over = @is_home()
+  }
+}
+
+pub type Outcome = open | won(strike: Int) | lost(strike: Int, by_way_of: List<Signal>) | kept | not_won
+
+pub fn Model.outcome(self, dare: Dare) -> Outcome {
+  for i, chapter in @story {
+    if dare is :muddle(errands) and errands.all(errand => @aftermaths[i].has(errand)) {
+      return :won(i + 1)
+    }
+
+    for reaction in chapter.reactions {
+      if dare == :secret(reaction.signal) { return :lost(i + 1, reaction.by_way_of) }
+      :rumor(rumor) = dare else continue
+      crier = reaction.by_way_of.last() else continue
+      is_named = alarm_raised_by(crier) == rumor.alarm and reaction.signal == rumor.errand
+      if is_named and not reaction.is_renewed { return :won(i + 1) }
+    }
+  }
+
+  match (@is_over, dare) {
+    (false, _) => :open
+    (true, :secret(_)) => :kept
+    (true, _) => :not_won
   }
 }
 

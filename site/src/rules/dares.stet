@@ -1,0 +1,57 @@
+// A day's three dares, and how each of them stands. They only watch a day, and never change it.
+import json { Json }
+import ./day { Day, move_length }
+import ./strikes { Disturbance, Strike }
+import ./villagers { Alarm, Signal, alarm_raised_by }
+
+// Three villagers' errands, to have under way all at once.
+pub type Muddle = [Signal; 3]
+
+// An errand for an alarm to begin.
+pub data Rumor { alarm: Alarm, errand: Signal }
+
+// The secret is a signal that nothing may be taken for.
+pub data Dares { muddle: Muddle, rumor: Rumor, secret: Signal }
+pub Dares is Json
+
+pub type Dare = muddle(Muddle) | rumor(Rumor) | secret(Signal)
+
+pub fn Dares.each(self) -> List<Dare> { [:muddle(@muddle), :rumor(@rumor), :secret(@secret)] }
+
+// `strike` is a strike's number.
+pub type Standing = open | won(strike: Int) | lost(by: Disturbance) | kept | not_won
+
+// The rumor that a disturbance makes true, if it's an alarm's doing and isn't a renewal.
+pub fn rumor_in(strike: Strike, disturbance: Disturbance) -> Rumor? {
+  cause = try strike.waves[disturbance.wave].cause
+  if strike.is_renewal(disturbance) { return none }
+  Rumor { alarm: try alarm_raised_by(cause.signal), errand: disturbance.signal }
+}
+
+fn Dare.settled_by(self, strike: Strike) -> Standing? {
+  is_won = match self {
+    :muddle(signals) => {
+      var errands = strike.outcome()
+      errands.finish_by(strike.time + move_length)
+      signals.all(signal => errands.is_running(signal))
+    }
+    :rumor(rumor) => strike.disturbances().any(one => rumor_in(strike, one) == rumor)
+    :secret(signal) =>
+      return :lost(try strike.disturbances().first_where(one => one.signal == signal))
+  }
+
+  if is_won { :won(strike.number) } else { none }
+}
+
+pub fn Dare.standing(self, day: Day) -> Standing {
+  for strike in day.strikes {
+    if @settled_by(strike) is some(standing) { return standing }
+  }
+
+  if not day.is_over { :open } else if self is :secret(_) { :kept } else { :not_won }
+}
+
+// A kept secret counts as won.
+pub fn Dares.count_won(self, day: Day) -> Int {
+  @each().count(dare => dare.standing(day) is :won(_) | :kept)
+}
