@@ -37,7 +37,7 @@ view Page() {
     <Masthead/>
     if game.is_unreadable {
       <LostDay/>
-    } else {
+    } else if game.has_day {
       <div class="valley"><ValleyMap/></div>
       <div class="panel" key={game.today.is_over}>
         if game.today.is_over { <Homecoming/> } else { <Here/> }

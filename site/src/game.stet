@@ -6,52 +6,72 @@ import widgets/toasts
 import ./playback
 import ./rules/casting { cast_bells }
 import ./rules/clues { Clues }
+import ./rules/dares { Dares }
 import ./rules/day { Move, play_all }
+import ./rules/drawing { Deck }
 import ./rules/valley { Stop, road_between }
 import ./words/phrases { capitalized }
 
 const save_key = "clapper"
 
 // A change to what a seed and its moves mean needs a new version.
-const rules_version = 1
+const rules_version = 2
 
 // The day is worked out afresh from these, so a saved game can't hold what the rules forbid.
-// `version` is that of the rules that the day was begun under.
-data SavedGame { version: Int = 1, seed: Int, moves: List<Move> = [] }
+// `version` is that of the rules that the day was begun under, and version 1 had no dares.
+data SavedGame { version: Int = 1, seed: Int, dares: Dares? = none, moves: List<Move> = [] }
 SavedGame is Json
 
-fn new_game() -> SavedGame {
-  SavedGame { version: rules_version, seed: Random.below(1_000_000_000) }
+// This is worked out when it's first needed, and kept for later days.
+live deck = Deck()
+
+fn new_seed() -> Int { Random.below(1_000_000_000) }
+
+// The dares have a seed of their own, so they say nothing about the bells.
+fn new_game(seed: Int, last: Dares?) -> SavedGame {
+  SavedGame { version: rules_version, seed, dares: @deck.draw(new_seed(), last) }
 }
 
 fn read_save(text: Str) -> SavedGame? {
-  claim if result is some(save) { save.version == rules_version }
+  claim if result is some(save) {
+    match save.dares {
+      none => save.version == 1
+      some(dares) => save.version == 2 and dares.make_sense()
+    }
+  }
 
   save = try json.try_decode<SavedGame>(text)
-  if save.version != rules_version { return none }
+
+  // Dares in a save of version 1 mean that its version was garbled.
+  if save.version != (if save.dares is none { 1 } else { rules_version }) { return none }
+  if save.dares is some(dares) and not dares.make_sense() { return none }
   if not save.moves.is_empty() { return save }
 
   // A garbled field is skipped, and a null is taken for an empty list, so lost moves could pass for
   // a day that hasn't begun. json.decode_strict would tell, but adds a quarter to the download.
   fields = try json.try_decode<Map<Text, json.RawJson>>(text)
-  is_intact = fields.all((name, _) => name is "version" | "seed" | "moves")
+  is_intact = fields.all((name, _) => name is "version" | "seed" | "dares" | "moves")
   if is_intact and not text.contains("null") { save } else { none }
 }
 
-var first_game = new_game()
+// Drawing dares takes a tenth of a second, so a new game is made only if there's none to go on
+// with.
+const stand_in = SavedGame { seed: 0 }
 
 live saved =
-  storage.slot(save_key, @first_game, from_text: read_save, on.outside_change: playback.skip())
+  storage.slot(save_key, stand_in, from_text: read_save, on.outside_change: playback.skip())
 
-// While this is true there's no day to play, and `today` is a stand-in that mustn't be shown. A new
-// day that there was no room to save over the unreadable text is played all the same.
+// A new day that there was no room to save over the unreadable text is played all the same.
 pub live is_unreadable = @saved.is_unreadable and not @saved.has_failed
+
+// While this is false, `today` is a stand-in that mustn't be shown or played.
+pub live has_day = @saved.found is not none and not @is_unreadable
 
 // The chord can be heard before the first move, so it has to be kept from the start.
 task keep_first_game {
-  run while not @is_unreadable
+  run while not @has_day and not @is_unreadable
 
-  if @saved.found is none { @saved.set(@first_game) }
+  @saved.set(new_game(new_seed(), none))
 }
 
 // The slot doesn't count an unreadable save as an outside change.
@@ -62,6 +82,7 @@ task stop_playback {
 }
 
 pub live today = play_all(cast_bells(@saved.value.seed), @saved.value.moves)
+pub live dares = @saved.value.dares
 pub live clues = Clues(@today)
 
 // These differ from the day's own while a strike is being played out, so they're only for
@@ -81,7 +102,7 @@ pub fn play(move: Move) {
 
   // A tab that was frozen may have missed another's save.
   @saved.read_again()
-  if @is_unreadable { return }
+  if not @has_day { return }
   if not @today.allows(move) {
     if move is :walk(to) { explain_refusal(to) }
     return
@@ -124,9 +145,9 @@ fn warning() -> (Text, Text) {
 }
 
 pub fn forget_day() {
-  var next = new_game()
-  while cast_bells(next.seed).memory == @today.tuning.memory { next = new_game() }
+  var seed = new_seed()
+  while cast_bells(seed).memory == @today.tuning.memory { seed = new_seed() }
 
   playback.skip()
-  @saved.set(next)
+  @saved.set(new_game(seed, @dares))
 }

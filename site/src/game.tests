@@ -3,10 +3,11 @@
 // else give the rules a new version, before you write those files again.
 import codec
 import sha256
-import test_tabs { BrowserTab, css, wait }
+import test_tabs { BrowserTab, css, open_tab, wait }
 import ./audio/speaker { Speaker }
-import ./helpers { SilentSpeaker, follow, open_saved_game }
+import ./helpers { SilentSpeaker, daring_save, follow, open_saved_game }
 import ./rules/bells { Bell, Tuning }
+import ./rules/dares { Muddle, usual_dares }
 import ./rules/day { Day }
 import ./rules/notes { Note }
 import ./rules/sounds { Call, Sound }
@@ -148,16 +149,18 @@ test "a save gains nothing by moves that the rules forbid" with test_tabs {
 }
 
 // There are only 60 chords to draw from, so a repeat would soon come up by chance.
-test "a new day never has the chord of the day before" with test_tabs {
+test "a new day never has the chord or the muddle of the day before" with test_tabs {
   set_time_limit(120s)
   tab = open_saved_game(`{"seed":1}`)
-  var earlier = cast_bells(1).memory
+  var earlier = cast_bells(1).memory, muddle: Muddle? = none
   for _ in 0..200 {
     tab.click("New day")
     tab.click("Start again")
     save = json.decode<SavedGame>(tab.stored(:local, "clapper") else panic("nothing was saved"))
     expect cast_bells(save.seed).memory != earlier
     earlier = cast_bells(save.seed).memory
+    expect save.version == 2 and save.dares is some(drawn) and drawn.muddle != muddle
+    muddle = save.dares?.muddle
   }
 }
 
@@ -186,7 +189,7 @@ test "a save that can't be read is kept until the player agrees to a new day" wi
   bells = tab.texts(css(".bells .note"))
   new_save = tab.stored(:local, "clapper")
   expect tab.texts(css("#here, .clock")) == ["The Ditch", "6:00 am"] and bells.size == 20
-  expect new_save is some(text) and text.starts_with(`{"version":1,`)
+  expect new_save is some(text) and text.starts_with(`{"version":2,`)
   tab.reload()
   expect tab.texts(css(".bells .note")) == bells and tab.stored(:local, "clapper") == new_save
 }
@@ -197,6 +200,55 @@ test "a save of version 1, or with no version, opens without a word" with test_t
   expect tab.texts(css("#here, .clock")) == ["The Inn", "6:10 am"]
   expect not tab.is_visible("Your kept day can't be read.")
   expect tab.stored(:local, "clapper") == save
+}
+
+test "a save of version 2 names its dares, and keeps them from move to move" with test_tabs {
+  expect read_save(daring_save)?.dares == usual_dares
+  tab = open_saved_game(daring_save)
+  tab.click("Hop to the Inn")
+  expect tab.stored(:local, "clapper") == daring_save.replace("[]", `[{"walk":"inn"}]`)
+}
+
+test "a first visit begins a day with dares, and so does a save's removal" with test_tabs {
+  tab = open_tab("/")
+  first = tab.stored(:local, "clapper") else panic("nothing was saved")
+  expect read_save(first)?.dares is not none
+
+  tab.store(:local, "clapper", none, is_heard: each(true, false))
+  tab.click("Hop to the Inn")
+  second = tab.stored(:local, "clapper") else panic("nothing was saved")
+  expect read_save(second) is some(save)
+    and save.dares is not none
+    and save.seed != read_save(first)?.seed
+}
+
+test "a save whose dares are missing or make no sense can't be read" with test_tabs {
+  set_time_limit(120s)
+  (good, bad) = each(
+    (daring_save, `{"version":2,"seed":1,"moves":[{"walk":"inn"}]}`),
+    (daring_save, `{"version":2,"seed":1,"dares":null,"moves":[{"walk":"inn"}]}`),
+    (`"version":2`, `"version":1`),
+    (`"version":2`, `"version":3`),
+    (`,"secret":"marta_funeral"`, ""),
+    ("marta_funeral", "wren_funeral"),
+    // A muddle has three villagers.
+    (`,"osk_flood"`, ""),
+    (`"osk_flood"`, `"osk_flood","tam_wolf"`),
+    ("bram_fire", "wren_flood"),
+    ("osk_flood", "wren_wolf"),
+    ("osk_flood", "bram_wedding"),
+    // Bram never takes the horn for that, Tam doesn't hear his own, and Hob is too far off.
+    ("bram_dinner", "bram_wedding"),
+    ("bram_dinner", "tam_storm"),
+    ("bram_dinner", "hob_flood"),
+    // The muddle, the rumor, its alarm or the school path needs the secret.
+    ("marta_funeral", "bram_fire"),
+    ("marta_funeral", "bram_dinner"),
+    ("marta_funeral", "tam_storm"),
+    ("marta_funeral", "quill_fire"),
+  )
+  save = daring_save.replace(good, bad)
+  expect_no_day(open_saved_game(save), save)
 }
 
 type Damage = cut_short(keep: u16) | wrong_version(Int) | misspelled(letter: u16)
@@ -216,6 +268,14 @@ fn damaged(damage: Damage) -> Text {
 }
 
 test "no spoiled save is read" (damage: Damage) { expect read_save(damaged(damage)) is none }
+
+test "no save with dares is read if it's cut short, or has a spoiled letter" {
+  save = daring_save.replace("[]", each("[]", `[{"walk":"inn"}]`))
+  for at in 0..save.size {
+    expect read_save(save[..at]) is none
+    if save[at] is 'a'..='z' { expect read_save("{save[..at]}X{save[at + 1..]}") is none }
+  }
+}
 
 // Another tab's write goes unheard by one that's frozen, which finds out when it's next used.
 type Arrival = before_opening | during_a_strike | during_a_replay | at_a_card | unheard_until(Text)

@@ -28,6 +28,11 @@ pub fn open_saved_game(save: Str) -> BrowserTab {
 // school C4 D4 C5 E5, hermitage A3 D4 C5 A5, tower C4 D4 A4 G5, and abbey G3 G4 D5 E5.
 pub fn open_known_game() -> BrowserTab { open_saved_game(`{"seed": 1}`) }
 
+// The same bells at dawn, with the usual dares of rules/dares.tests.
+pub const daring_save: Text =
+  `{"version":2,"seed":1,"dares":{"muddle":["wren_wolf","bram_fire","osk_flood"],`
+    + `"rumor":{"alarm":"horn","errand":"bram_dinner"},"secret":"marta_funeral"},"moves":[]}`
+
 pub fn is_drawn_at(tab: BrowserTab, selector: Str, x: Int, y: Int) -> Bool {
   tab.attribute(css(selector), "style") is some(style) and style.contains("{x}px {y}px")
 }

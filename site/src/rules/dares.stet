@@ -2,7 +2,8 @@
 import json { Json }
 import ./day { Day, move_length }
 import ./strikes { Disturbance, Strike }
-import ./villagers { Alarm, Signal, alarm_raised_by }
+import ./things { things_at }
+import ./villagers { Alarm, Signal, alarm_raised_by, road_opened_by }
 
 // Three villagers' errands, to have under way all at once.
 pub type Muddle = [Signal; 3]
@@ -13,6 +14,35 @@ pub data Rumor { alarm: Alarm, errand: Signal }
 // The secret is a signal that nothing may be taken for.
 pub data Dares { muddle: Muddle, rumor: Rumor, secret: Signal }
 pub Dares is Json
+
+// Whether the alarm could reach its villager when they're off that errand, and be taken for it.
+fn Rumor.is_possible(self) -> Bool {
+  crier = Signal.all.first_where(signal => alarm_raised_by(signal) == @alarm) else return false
+  sound = crier.alarm_sound() else return false
+  who = @errand.who
+  places = [who.post] + who.signals().filter(signal => signal != @errand).map(signal => signal.to)
+  who != crier.who and who.interpret(sound.call) == @errand and places.any(at => sound.reaches(at))
+}
+
+// A belfry has just one road, and just one errand opens it.
+fn opens_a_belfry(signal: Signal) -> Bool {
+  road_opened_by(signal) is some(road) and things_at(road.to).any(thing => thing.tone is :bell(_))
+}
+
+// Each dare is possible, and the secret isn't plainly needed for the others or for getting home.
+// This doesn't ask how dares are drawn, so a change to that can't spoil a kept day.
+pub fn Dares.make_sense(self) -> Bool {
+  [first, second, third] = @muddle
+  is_secret_needed = @muddle.has(@secret)
+    or @rumor.errand == @secret
+    or alarm_raised_by(@secret) == @rumor.alarm
+    or opens_a_belfry(@secret)
+  first.who != second.who
+    and first.who != third.who
+    and second.who != third.who
+    and @rumor.is_possible()
+    and not is_secret_needed
+}
 
 pub type Dare = muddle(Muddle) | rumor(Rumor) | secret(Signal)
 

@@ -2,7 +2,7 @@ import ./casting { cast_bells }
 import ./day { Move, play_all }
 import ./model { Model, Outcome, model_after, wander }
 
-// These are the ticket's dares.
+// Most tests use these.
 pub const usual_dares = Dares {
   muddle: [:wren_wolf, :bram_fire, :osk_flood],
   rumor: Rumor { alarm: :horn, errand: :bram_dinner },

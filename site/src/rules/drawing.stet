@@ -48,7 +48,7 @@ pub fn Deck.new() -> Deck {
   Deck { outings, muddles, rumors, secrets }
 }
 
-// About one try in three can be won from every bell.
+// About one try in three makes sense, and can be won from every bell.
 pub fn Deck.draw(self, luck: Int, last: Dares?) -> Dares {
   var rng = random.new(luck)
   tunings = trial_tunings()
@@ -60,6 +60,7 @@ pub fn Deck.draw(self, luck: Int, last: Dares?) -> Dares {
     }
 
     if last is some(earlier) and dares.muddle.all(one => earlier.muddle.has(one)) { continue }
+    if not dares.make_sense() { continue }
     trips = Trips(dares, @outings)
     if tunings.all(tuning => trips.way_home(tuning) is not none) { return dares }
   }

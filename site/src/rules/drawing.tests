@@ -1,4 +1,5 @@
 import ./casting { cast_bells }
+import ./dares { usual_dares }
 import ./day { Move }
 import ./model { Model, model_after }
 import ./things { Thing }
@@ -66,5 +67,11 @@ test "the last day's muddle isn't drawn again, in whatever order it was named" {
     [a, b, c] = last.muddle
     expect deck.draw(luck, last).muddle != last.muddle
     expect deck.draw(luck, Dares { ..last, muddle: [c, a, b] }).muddle != last.muddle
+  }
+}
+
+test "every rumor that an outing starts makes sense, so a save can name it" {
+  for rumor in Deck().rumors {
+    expect Signal.all.any(secret => Dares { ..usual_dares, rumor, secret }.make_sense())
   }
 }

@@ -179,7 +179,12 @@ pub fn Model.play(edit self, move: Move) {
   }
 }
 
-pub type Outcome = open | won(strike: Int) | lost(strike: Int, by_way_of: List<Signal>) | kept | not_won
+pub type Outcome =
+  | open
+  | won(strike: Int)
+  | lost(strike: Int, by_way_of: List<Signal>)
+  | kept
+  | not_won
 
 pub fn Model.outcome(self, dare: Dare) -> Outcome {
   for i, chapter in @story {

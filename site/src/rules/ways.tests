@@ -25,7 +25,7 @@ pub fn every_tuning() -> List<Tuning> {
   chords.flat_map(memory => Bell.all.map(home => Tuning(memory, home, chords)))
 }
 
-test "the ticket's dares can be won, whichever bell is home and whatever its chord" {
+test "the usual dares can be won, whichever bell is home and whatever its chord" {
   trips = Trips(usual_dares, all_outings(2))
   for tuning in every_tuning() { expect_to_win(trips.way_home(tuning), usual_dares, tuning) }
 }
@@ -46,7 +46,7 @@ test "no way is offered for dares that can't be won" {
   expect way_to_win(Dares { ..usual_dares, secret: :tam_storm }, cast_bells(1)) is none
 }
 
-// This is the ticket's first case.
+// These win the usual dares, if home is the chapel.
 pub const winning_moves: List<Move> = [
   :strike(:horseshoe, 4), :walk(:forge), :strike(:barrel, 5), :strike(:anvil, 3), :walk(:pasture),
   :strike(:trough, 1), :walk(:quarry), :walk(:mill), :strike(:scoop, 1), :strike(:wheel, 1),
