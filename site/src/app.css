@@ -42,7 +42,7 @@ h1 { margin: 0 auto 0 4px; color: var(--gold); font-size: 1.4rem; font-style: it
 .here p { width: 100%; color: var(--muted-foreground); font-size: 0.92rem; font-style: italic; }
 
 .columns-if-wide { display: grid; grid-template-columns: repeat(auto-fit, minmax(min(315px, 100%), 1fr)); gap: 12px 16px; }
-.choices { display: grid; align-content: start; gap: 12px; }
+.choices, .reports { display: grid; align-content: start; gap: 12px; }
 
 main.no-day { display: grid; grid-template: "masthead" 36px "notice" auto / minmax(0, 440px); place-content: center; }
 .lost-day { display: grid; justify-items: start; gap: 12px; padding: 20px; border-radius: 14px; background: var(--panel); }
@@ -59,6 +59,7 @@ main.no-day { display: grid; grid-template: "masthead" 36px "notice" auto / minm
   h1 { font-size: 1.2rem; }
   .valley { align-self: stretch; }
   .panel { contain: none; overflow: visible; }
+  .reports { display: contents; }
   .opening { order: -1; }
 }
 

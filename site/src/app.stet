@@ -9,6 +9,7 @@ import ./audio/player
 import ./audio/speaker { Speaker, WebAudio }
 import ./game
 import ./views/chord_board { ChordBoard }
+import ./views/dare_list { DareList }
 import ./views/guide { HelpButton, Prologue }
 import ./views/homecoming { Homecoming, Invitation }
 import ./views/map { ValleyMap }
@@ -99,12 +100,15 @@ view Here() {
       if game.today.allows(:stay_for_good) { <Invitation/> }
       <RoadList/>
     </div>
-    <section class.opening={game.today.strikes.is_empty()} aria-live="polite">
-      if game.today.strikes.last() is some(strike) {
-        <News key={strike.number} strike={strike}/>
-      } else {
-        <Prologue/>
-      }
-    </section>
+    <div class="reports">
+      <section class.opening={game.today.strikes.is_empty()} aria-live="polite">
+        if game.today.strikes.last() is some(strike) {
+          <News key={strike.number} strike={strike}/>
+        } else {
+          <Prologue/>
+        }
+      </section>
+      if game.dares is some(dares) { <DareList dares={dares}/> }
+    </div>
   </div>
 }

@@ -17,8 +17,8 @@ pub Dares is Json
 
 // Whether the alarm could reach its villager when they're off that errand, and be taken for it.
 fn Rumor.is_possible(self) -> Bool {
-  crier = Signal.all.first_where(signal => alarm_raised_by(signal) == @alarm) else return false
-  sound = crier.alarm_sound() else return false
+  crier = @alarm.raised_for()
+  sound = crier.alarm_sound() else panic("a crier has an alarm")
   who = @errand.who
   places = [who.post] + who.signals().filter(signal => signal != @errand).map(signal => signal.to)
   who != crier.who and who.interpret(sound.call) == @errand and places.any(at => sound.reaches(at))
@@ -35,7 +35,7 @@ pub fn Dares.make_sense(self) -> Bool {
   [first, second, third] = @muddle
   is_secret_needed = @muddle.has(@secret)
     or @rumor.errand == @secret
-    or alarm_raised_by(@secret) == @rumor.alarm
+    or @rumor.alarm.raised_for() == @secret
     or opens_a_belfry(@secret)
   first.who != second.who
     and first.who != third.who

@@ -121,6 +121,13 @@ pub table alarm_raised_by(signal: Signal) -> Alarm? {
   else          => none
 }
 
+// Each alarm belongs to one signal.
+pub fn Alarm.raised_for(self) -> Signal {
+  claim every signal: Signal { (signal == result) == (alarm_raised_by(signal) == self) }
+
+  Signal.all.first_where(signal => alarm_raised_by(signal) == self) else panic("nobody raises it")
+}
+
 // An alarm is sounded from the place that the errand leads to.
 pub fn Signal.alarm_sound(self) -> Sound? {
   claim (result is none) == (alarm_raised_by(self) is none)

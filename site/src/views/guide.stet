@@ -54,6 +54,16 @@ view Instructions(on.close) {
       "interrupts it, and each hop or strike takes ten minutes. There's no hurry, and no way to "
       "lose. Reach your bell, ring it, and hear what you've done."
     </p>
+    <h3>"Take a dare"</h3>
+    <p>
+      "Each new day has three, which you're free to ignore. A " <strong>"muddle"</strong>
+      " is won when a strike's ten minutes end with all three villagers on those errands. A "
+      <strong>"rumor"</strong>
+      " is won when that alarm itself begins that errand, however briefly, but not if it only "
+      "renews it. A " <strong>"secret"</strong>
+      " is lost if that villager takes any sound for that, even an alarm or your own bell, and is "
+      "kept if you get home first. All three can be won in one day, whichever bell is yours."
+    </p>
     <footer><button class="primary" on.click={on.close()}>"Back to the valley"</button></footer>
   </dialog.Dialog>
 }

@@ -16,7 +16,7 @@ pub fn clue(strike: Strike, memory: Chord) -> Text {
   "Something in you hums along with {listed(shared.map(note => Text(note.label)))}."
 }
 
-fn whose_alarm(signal: Signal) -> Text {
+pub fn whose_alarm(signal: Signal) -> Text {
   alarm = alarm_raised_by(signal) else panic("only an alarm can cause a wave")
   "{signal.who.label}'s {alarm.name}"
 }
@@ -44,9 +44,13 @@ pub fn account(strike: Strike, disturbance: Disturbance) -> Text {
   "{who} took {sound} for {meaning}, and {deed(signal)}."
 }
 
-pub fn blame(strike: Strike, disturbance: Disturbance) -> Text {
+// This is empty if they heard the strike itself.
+pub fn by_way_of(strike: Strike, disturbance: Disturbance) -> Text {
   alarms = strike.chain_to(disturbance.wave).map(whose_alarm)
-  route = if alarms.is_empty() { "" } else { ", by way of {listed(alarms)}" }
+  if alarms.is_empty() { "" } else { ", by way of {listed(alarms)}" }
+}
+
+pub fn blame(strike: Strike, disturbance: Disturbance) -> Text {
   first = strike.beginning(disturbance)
   renewal = if first == disturbance.strike {
     ""
@@ -54,5 +58,5 @@ pub fn blame(strike: Strike, disturbance: Disturbance) -> Text {
     ", renewed by strike {disturbance.strike}"
   }
 
-  "Begun by strike {first}{renewal}{route}"
+  "Begun by strike {first}{renewal}{by_way_of(strike, disturbance)}"
 }

@@ -1,0 +1,73 @@
+import test_tabs { BrowserTab, css, open_tab }
+import ../audio/speaker { Speaker }
+import ../helpers { SilentSpeaker, daring_save, follow, open_known_game, open_saved_game }
+
+with test_tabs, Speaker = SilentSpeaker {}
+
+pub fn standings(tab: BrowserTab) -> List<Text> { tab.texts(css(".dares .standing")) }
+
+pub const usual_challenges: List<Text> = [
+  "Have Wren expect a wolf, Bram a fire and Osk a flood, all at once.",
+  "Have Bram take Tam's horn for dinner.",
+  "Never let Marta expect a funeral.",
+]
+
+test "three dares are shown from dawn, and are explained" {
+  expect standings(open_tab("/")) == ["Open", "Open", "Open"]
+  tab = open_saved_game(daring_save)
+  expect tab.texts(css(".dares .challenge")) == usual_challenges
+  expect tab.count(css(".so-far")) == 0
+  tab.click("How to play")
+  expect tab.texts(css("dialog strong")) == ["muddle", "rumor", "secret"]
+}
+
+test "a day of version 1 shows no dares" { expect open_known_game().count(css(".dares")) == 0 }
+
+test "a muddle is won only if its first errand outlasts the strike, and then stays won" {
+  tab = open_saved_game(daring_save)
+  follow(tab, ["Four strokes on the horseshoe"])
+  expect tab.texts(css(".so-far")) == ["So far: Wren until 7:10 am."]
+  follow(tab, ["Hop to the Forge", "Hop to the Ditch", "Hop to the Forge"])
+  if each(true, false) {
+    follow(tab, ["Hop to the Ditch", "Hop to the Forge", "Five strokes on the water barrel"])
+    expect standings(tab) == ["Open", "Open", "Open"]
+    expect tab.texts(css(".so-far")) == ["So far: Bram until 8:10 am and Osk until 8:10 am."]
+  } else {
+    for move in ["Five strokes on the water barrel", "Lie still for an hour"] {
+      follow(tab, [move])
+      expect standings(tab) == ["Won by strike 2", "Open", "Open"]
+        and tab.count(css(".so-far")) == 0
+    }
+  }
+}
+
+test "a muddle that was under way for a moment is open, and shows who's left" {
+  tab = open_saved_game(daring_save)
+  follow(tab, [
+    "Hop to the Inn",
+    "Two strokes on the soup pot",
+    "Hop to the Forge",
+    "Five strokes on the anvil",
+  ])
+  expect standings(tab)[0] == "Open"
+  expect tab.texts(css(".so-far")) == ["So far: Osk until 7:20 am and Wren until 7:40 am."]
+}
+
+test "a rumor isn't won by a renewal" {
+  tab = open_saved_game(
+    daring_save.replace("horn", "whistle").replace("bram_dinner", "marta_wedding")
+  )
+  expect tab.is_visible("Have Marta take Wren's whistle for a wedding.")
+  follow(tab, ["Four strokes on the milk churn", "Four strokes on the horseshoe"])
+  expect standings(tab)[1] == "Open"
+  follow(tab, ["Lie still for an hour", "Four strokes on the horseshoe"])
+  expect standings(tab)[1] == "Won by strike 3"
+}
+
+test "a lost secret names the alarms that lost it" {
+  tab = open_saved_game(daring_save.replace("marta_funeral", "marta_wedding"))
+  follow(tab, ["Four strokes on the horseshoe"])
+  expect standings(tab)[2] == "Lost by strike 1, by way of Wren's whistle"
+  follow(tab, ["Lie still for an hour", "Four strokes on the milk churn"])
+  expect standings(tab)[2] == "Lost by strike 1, by way of Wren's whistle"
+}
