@@ -71,3 +71,67 @@ test "a lost secret names the alarms that lost it" {
   follow(tab, ["Lie still for an hour", "Four strokes on the milk churn"])
   expect standings(tab)[2] == "Lost by strike 1, by way of Wren's whistle"
 }
+
+// The ending and the copied tale both give each dare, its standing and the score.
+fn expect_ending(tab: BrowserTab, expected: [Text], won: Int) {
+  expect tab.texts(css(".dares .challenge")) == usual_challenges and standings(tab) == expected
+  expect tab.texts(css(".score")) == ["You won {won} of 3 dares."]
+  tab.click("Copy the tale")
+  copied = tab.copied() else panic("nothing was copied")
+  lines = List.filled_by(3, i => "- {usual_challenges[i]} ({expected[i]})")
+  expect copied.contains("\n\nYou won {won} of 3 dares.\n{lines.join("\n")}\n\nStrike 1, ")
+}
+
+test "a day that wins all three says so in its ending and its tale" {
+  tab = open_saved_game(daring_save)
+  follow(tab, [
+    "Four strokes on the horseshoe",
+    "Hop to the Forge",
+    "Five strokes on the water barrel",
+    "Three strokes on the anvil",
+    "Hop to the Pasture",
+    "One stroke on the trough",
+    "Hop to the Quarry",
+    "Hop to the Mill",
+    "One stroke on the flour scoop",
+    "One stroke on the mill wheel",
+    "Hop to the Drowned Chapel",
+    "One stroke on the chapel bell",
+  ])
+  expect standings(tab) == ["Won by strike 2", "Won by strike 4", "Open"]
+  tab.click("Stay for good")
+  expect tab.texts(css(".epilogue"))[0].starts_with("At 8:00 am ")
+  expect_ending(tab, ["Won by strike 2", "Won by strike 4", "Kept"], 3)
+}
+
+pub fn go_straight_home(tab: BrowserTab) {
+  follow(tab, [
+    "Hop to the Inn",
+    "Three strokes on the copper pan",
+    "Hop to the Mill",
+    "One stroke on the mill wheel",
+    "Hop to the Drowned Chapel",
+    "One stroke on the chapel bell",
+    "Stay for good",
+  ])
+}
+
+test "staying for good keeps an open secret, and ends the other dares" {
+  tab = open_saved_game(daring_save)
+  go_straight_home(tab)
+  expect_ending(tab, ["Not won", "Not won", "Kept"], 1)
+}
+
+test "a lost secret stays lost in the ending, and doesn't count" {
+  tab = open_saved_game(daring_save)
+  follow(tab, ["One stroke on the milk churn"])
+  go_straight_home(tab)
+  expect_ending(tab, ["Not won", "Not won", "Lost by strike 1"], 0)
+}
+
+test "an ending of version 1 says nothing of dares" {
+  tab = open_known_game()
+  go_straight_home(tab)
+  tab.click("Copy the tale")
+  expect not tab.screen().contains("dare") and tab.copied()?.contains("dare") == false
+}

@@ -23,6 +23,7 @@
 
 h2 { color: var(--gold); font-size: 2.2rem; font-style: italic; font-weight: 500; text-align: center; outline: none; }
 .epilogue { line-height: 1.35; animation: appear 1.5s; }
+.score { color: var(--gold); font-size: 1.1rem; font-style: italic; }
 .choices { display: flex; flex-wrap: wrap; gap: 6px; }
 .choices button { flex: 1; }
 

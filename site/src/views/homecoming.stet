@@ -5,9 +5,11 @@ import ../audio/player
 import ../game
 import ../playback
 import ../rules/strikes { Strike }
+import ../words/challenges { score }
 import ../words/chronicle { account, blame, headline }
 import ../words/ending { arrival, reckoning, tale }
 import ../words/phrases { clock_time }
+import ./dare_list { DareList }
 import ./symbols { Token }
 
 fn stay() {
@@ -25,7 +27,7 @@ pub view Invitation() {
 action copy_tale() {
   skip if running
 
-  is_copied = await Clipboard.write(tale(game.today))
+  is_copied = await Clipboard.write(tale(game.today, dares: game.dares))
   toasts.show(if is_copied { "The tale is copied." } else { "This browser wouldn't copy it." })
 }
 
@@ -34,6 +36,10 @@ pub view Homecoming() {
   <h2 tabindex="-1" autofocus>"Home"</h2>
   <p class="epilogue">{arrival(game.today)}</p>
   <p class="epilogue">{reckoning(game.today)}</p>
+  if game.dares is some(dares) {
+    <p class="score">{score(dares, game.today)}</p>
+    <DareList dares={dares}/>
+  }
   <div class="choices">
     <button
       class="small primary"

@@ -1,5 +1,5 @@
 // Puts dares, and how they stand, into words.
-import ../rules/dares { Dare, Muddle, Standing }
+import ../rules/dares { Dare, Dares, Muddle, Standing }
 import ../rules/day { Day }
 import ../rules/errands { Errands }
 import ./chronicle { by_way_of, whose_alarm }
@@ -33,6 +33,8 @@ pub fn standing_in_words(standing: Standing, day: Day) -> Text {
     :not_won => "Not won"
   }
 }
+
+pub fn score(dares: Dares, day: Day) -> Text { "You won {dares.count_won(day)} of 3 dares." }
 
 // Who's on their errand, if anyone is, with the soonest to leave it first.
 pub fn progress(muddle: Muddle, errands: Errands) -> Text? {

@@ -1,6 +1,8 @@
 // Sums up a finished day.
+import ../rules/dares { Dares }
 import ../rules/day { Day }
 import ../rules/villagers { Meaning, Signal, Villager }
+import ./challenges { challenge, score, standing_in_words }
 import ./chronicle { account, blame, headline }
 import ./phrases { clock_time, listed }
 
@@ -34,8 +36,15 @@ pub fn reckoning(day: Day) -> Text {
 }
 
 // The whole ending as plain text, to send to a friend.
-pub fn tale(day: Day) -> Text {
+pub fn tale(day: Day, dares: Dares? = none) -> Text {
   var lines: List<Text> = ["A Clapper Without a Bell", "", arrival(day), reckoning(day)]
+  if dares is some(three) {
+    lines.push("\n{score(three, day)}")
+    for dare in three.each() {
+      lines.push("- {challenge(dare)} ({standing_in_words(dare.standing(day), day)})")
+    }
+  }
+
   for strike in day.strikes {
     lines.push("\nStrike {strike.number}, {clock_time(strike.time)}: {headline(strike)}")
     if strike.disturbances().is_empty() { lines.push("Nobody heard it.") }

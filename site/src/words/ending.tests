@@ -1,7 +1,8 @@
 import ../rules/casting { cast_bells }
+import ../rules/dares { Dare, Rumor }
 import ../rules/day { play_all }
 import ../rules/model { Chapter, Reaction, beginning, model_after, wander }
-import ../rules/villagers { alarm_raised_by }
+import ../rules/villagers { Alarm, alarm_raised_by }
 import ./lines { deed }
 
 // These put the model's day into words, with none of chronicle.stet's code.
@@ -57,6 +58,35 @@ test "the tale sets each disturbance beside its own strike and alarms" (seed: In
 
     if lines.size == 1 { lines.push("Nobody heard it.") }
     expect paragraphs[2 + i] == lines.join("\n")
+  }
+}
+
+// What follows "Begun by" in the first disturbance of a tale that has these words.
+fn first_blame(told: Str, words: fn(Str) -> Bool) -> Text? {
+  line = try told.lines().first_where(line => line.contains("(Begun by ") and words(line))
+  (_, blame) = line.cut_text("(Begun by ")
+  (try blame).strip_suffix(")").map(rest => Text(rest))
+}
+
+test "a rumor or a secret names the strike that the tale first blames for it" (seed: Int) {
+  set_time_limit(120s)
+  tuning = cast_bells(seed)
+  day = play_all(tuning, wander(tuning, seed, 60))
+  told = tale(day)
+  for signal in Signal.all {
+    (took, meaning) = ("- {signal.who.label} took ", " for {signal.meaning.label},")
+    lost = first_blame(told, line => line.starts_with(took) and line.contains(meaning))
+    words = standing_in_words(Dare.secret(signal).standing(day), day)
+    expect words.strip_prefix("Lost by ").map(rest => Text(rest)) == lost
+
+    for alarm in Alarm.all {
+      won = first_blame(
+        told,
+        line => line.starts_with(took) and line.contains(alarm.name + meaning),
+      )
+      said = standing_in_words(Dare.rumor(Rumor { alarm, errand: signal }).standing(day), day)
+      expect said.strip_prefix("Won by ") == won.map(blamed => Text(blamed.cut(',').0))
+    }
   }
 }
 
