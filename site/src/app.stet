@@ -24,9 +24,11 @@ with Speaker = WebAudio {}
 
 // A day is forgotten only once the player has agreed, and only these may write to storage.
 claim before game.forget_day() { dialog.confirm returned true }
+claim before game.forget_moves() { dialog.confirm returned true }
 
 claim never uses Storage.set except [
   game.forget_day,
+  game.forget_moves,
   game.play,
   game.keep_first_game,
   player.toggle_mute,
@@ -109,6 +111,7 @@ view Here() {
         }
       </section>
       if game.dares is some(dares) { <DareList dares={dares}/> }
+      <button class="small" on.click={game.try_again()}>"Try this day again"</button>
     </div>
   </div>
 }

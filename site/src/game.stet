@@ -121,18 +121,23 @@ fn explain_refusal(to: Stop) {
   }
 }
 
+fn agrees_to_forget(question: Str, detail: Str) -> Bool {
+  kept = Storage.get(:local, save_key)
+  if not await dialog.confirm(question, detail: detail, accept: "Start again") { return false }
+
+  // The player hasn't agreed to forget anything that was saved since they were asked.
+  if Storage.get(:local, save_key) == kept { return true }
+  @saved.read_again()
+  toasts.show("Another tab has just changed your kept day, so it hasn't been forgotten.")
+  false
+}
+
 pub action start_new_day() {
   skip if running
 
   @saved.read_again()
-  kept = Storage.get(:local, save_key)
   (question, detail) = warning()
-  if not await dialog.confirm(question, detail: detail, accept: "Start again") { return }
-
-  // The player hasn't agreed to forget anything that was saved since they were asked.
-  if Storage.get(:local, save_key) == kept { return forget_day() }
-  @saved.read_again()
-  toasts.show("Another tab has just changed your kept day, so it hasn't been forgotten.")
+  if await agrees_to_forget(question, detail) { forget_day() }
 }
 
 fn warning() -> (Text, Text) {
@@ -150,4 +155,21 @@ pub fn forget_day() {
 
   playback.skip()
   @saved.set(new_game(seed, @dares))
+}
+
+pub action try_again() {
+  skip if running
+
+  @saved.read_again()
+  if not @has_day { return }
+  same = if @dares is none { "bells" } else { "bells and dares" }
+  detail = "You'll wake in the ditch with the same {same}, and your moves will be forgotten."
+  if not await agrees_to_forget("Go back to dawn?", detail) { return }
+  forget_moves()
+  Window.focus("here")
+}
+
+pub fn forget_moves() {
+  playback.skip()
+  @saved.change(it => it.moves.clear())
 }

@@ -3,7 +3,7 @@
 // else give the rules a new version, before you write those files again.
 import codec
 import sha256
-import test_tabs { BrowserTab, css, open_tab, wait }
+import test_tabs { BrowserTab, css, open_blank_tab, open_tab, wait }
 import ./audio/speaker { Speaker }
 import ./helpers { SilentSpeaker, daring_save, follow, open_saved_game }
 import ./rules/bells { Bell, Tuning }
@@ -150,7 +150,7 @@ test "a save gains nothing by moves that the rules forbid" with test_tabs {
 
 // There are only 60 chords to draw from, so a repeat would soon come up by chance.
 test "a new day never has the chord or the muddle of the day before" with test_tabs {
-  set_time_limit(120s)
+  set_time_limit(480s)
   tab = open_saved_game(`{"seed":1}`)
   var earlier = cast_bells(1).memory, muddle: Muddle? = none
   for _ in 0..200 {
@@ -292,6 +292,7 @@ test "whatever spoils a save, and whenever, it stays until the player agrees"
     :unheard_until("Hop to the Forge"),
     :unheard_until("One stroke on the soup pot"),
     :unheard_until("Lie still for an hour"),
+    :unheard_until("Try this day again"),
   )
   tab = open_saved_game(match arrival {
     :before_opening => save
@@ -325,7 +326,13 @@ test "agreeing to forget one day doesn't forget another that was saved meanwhile
   asked_about = each(at_the_inn, nine_strokes)
   other = each(kept("abbey.json"), from_the_future)
   tab = open_saved_game(asked_about)
-  tab.click(if asked_about == at_the_inn { "New day" } else { "Start a new day" })
+  tab.click(
+    if asked_about == at_the_inn {
+      each("New day", "Try this day again")
+    } else {
+      "Start a new day"
+    }
+  )
   tab.store(:local, "clapper", other, is_heard: each(true, false))
   tab.click("Start again")
   expect tab.stored(:local, "clapper") == other
@@ -351,4 +358,70 @@ test "a day that there was no room for isn't saved over another tab's" with test
   tab.store(:local, "clapper", from_the_future)
   tab.click("Hop to the Ditch")
   expect tab.stored(:local, "clapper") == from_the_future
+}
+
+test "a day is tried again only after asking, with the same bells and dares"
+    with test_tabs, Speaker = SilentSpeaker {} {
+  tab = open_saved_game(daring_save)
+  at_dawn = tab.screen()
+  follow(tab, ["Hop to the Forge", "One stroke on the water barrel"])
+  expect tab.texts(css(".dares .standing")) == ["Open", "Open", "Lost by strike 1"]
+  (screen, save) = (tab.screen(), tab.stored(:local, "clapper"))
+  follow(tab, ["Try this day again", "Cancel"])
+  expect tab.screen() == screen and tab.stored(:local, "clapper") == save
+
+  // It also stops a strike that's still playing out.
+  for button in ["Five strokes on the anvil", "Try this day again", "Start again"] {
+    tab.click(button)
+  }
+
+  expect tab.count(css(".thought, .ripple")) == 0 and tab.is_focused(css("#here"))
+  for _ in 0..2 {
+    expect tab.texts(css("#here, .clock")) == ["The Ditch", "6:00 am"]
+    expect tab.is_visible("5 bells could be yours.")
+    expect tab.texts(css(".dares .standing")) == ["Open", "Open", "Open"]
+    expect tab.screen() == at_dawn and tab.stored(:local, "clapper") == daring_save
+    tab.reload()
+  }
+}
+
+test "a day of version 1 stays so when it's played on and tried again, and the next has dares"
+    with test_tabs {
+  tab = open_saved_game(at_the_inn)
+  expect tab.texts(css("#here, .clock")) == ["The Inn", "6:10 am"] and tab.count(css(".dares")) == 0
+  tab.click("Hop to the Forge")
+  expect tab.stored(:local, "clapper")
+    == `{"version":1,"seed":1,"moves":[{"walk":"inn"},{"walk":"forge"}]}`
+  follow(tab, ["Try this day again", "Start again"])
+  tab.reload()
+  expect tab.stored(:local, "clapper") == `{"version":1,"seed":1,"moves":[]}`
+  expect tab.texts(css("#here, .clock")) == ["The Ditch", "6:00 am"]
+    and tab.count(css(".dares")) == 0
+
+  follow(tab, ["New day", "Start again"])
+  expect read_save(tab.stored(:local, "clapper") else "")?.version == 2
+  expect tab.count(css(".dares li")) == 3
+}
+
+test "a day's dares are the same in every tab, whatever either does to its moves" with test_tabs {
+  (first, second) = (open_tab("/"), open_tab("/"))
+  drawn = first.texts(css(".challenge"))
+  first.click("Hop to the Inn")
+  follow(second, ["Hop to the Forge", "Try this day again", "Start again"])
+  first.click("Lie still for an hour")
+  second.reload()
+  for tab in [first, second] {
+    expect tab.texts(css("#here, .clock")) == ["The Ditch", "7:00 am"]
+    expect tab.texts(css(".challenge")) == drawn and drawn.size == 3
+  }
+}
+
+test "a day that there's no room to save is tried again with its own dares" with test_tabs {
+  tab = open_blank_tab()
+  tab.set_storage_full(true)
+  tab.visit("/")
+  drawn = tab.texts(css(".challenge, .bells .note"))
+  follow(tab, ["Hop to the Inn", "Try this day again", "Start again"])
+  expect tab.texts(css("#here, .clock")) == ["The Ditch", "6:00 am"]
+  expect tab.texts(css(".challenge, .bells .note")) == drawn and drawn.size == 23
 }

@@ -50,6 +50,7 @@ pub view Homecoming() {
       if playback.show.running { "Stop the replay" } else { "Replay the day" }
     </button>
     <button class="small" on.click={copy_tale()}>"Copy the tale"</button>
+    <button class="small" on.click={game.try_again()}>"Try this day again"</button>
     <button class="small" on.click={game.start_new_day()}>"Get lost again"</button>
   </div>
   <ol>

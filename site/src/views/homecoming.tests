@@ -173,7 +173,7 @@ test "a clapper that's home stays there, until it gets lost again" {
 test "an ending is only forgotten after asking" {
   tab = go_home()
   save = tab.stored(:local, "clapper")
-  tab.click(each("Get lost again", "New day"))
+  tab.click(each("Get lost again", "New day", "Try this day again"))
   expect tab.stored(:local, "clapper") == save
   tab.click("Cancel")
   tab.reload()
