@@ -1,6 +1,6 @@
 .dares { display: grid; gap: 6px; }
 
-li {
+.dares li {
   --tone: var(--muted-foreground);
   display: grid;
   grid-template-columns: auto 1fr;
@@ -12,8 +12,12 @@ li {
   line-height: 1.2;
 }
 
-.won { --tone: var(--gold); }
-.lost { --tone: #ff8f63; }
+.dares .won { --tone: var(--gold); }
+.dares .lost { --tone: #ff8f63; }
 .standing { color: var(--tone); font-size: 0.85rem; text-align: end; }
-p { grid-column: span 2; }
-.so-far { color: var(--muted-foreground); font-size: 0.85rem; font-style: italic; }
+.dares p { grid-column: span 2; }
+.so-far, .aside { color: var(--muted-foreground); font-size: 0.85rem; font-style: italic; }
+
+button { flex: none; }
+.way { padding-left: 2em; font-size: 0.92rem; line-height: 1.4; list-style: decimal; }
+.way li::marker { color: var(--muted-foreground); }

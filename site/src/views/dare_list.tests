@@ -1,12 +1,16 @@
+import json
 import test_tabs { BrowserTab, css, open_tab }
 import ../audio/speaker { Speaker }
 import ../helpers { SilentSpeaker, daring_save, follow, open_known_game, open_saved_game }
+import ../rules/casting { cast_bells }
+import ../rules/drawing { Deck }
+import ../rules/model { wander }
 
 with test_tabs, Speaker = SilentSpeaker {}
 
-pub fn standings(tab: BrowserTab) -> List<Text> { tab.texts(css(".dares .standing")) }
+fn standings(tab: BrowserTab) -> List<Text> { tab.texts(css(".dares .standing")) }
 
-pub const usual_challenges: List<Text> = [
+const usual_challenges: List<Text> = [
   "Have Wren expect a wolf, Bram a fire and Osk a flood, all at once.",
   "Have Bram take Tam's horn for dinner.",
   "Never let Marta expect a funeral.",
@@ -104,7 +108,7 @@ test "a day that wins all three says so in its ending and its tale" {
   expect_ending(tab, ["Won by strike 2", "Won by strike 4", "Kept"], 3)
 }
 
-pub fn go_straight_home(tab: BrowserTab) {
+fn go_straight_home(tab: BrowserTab) {
   follow(tab, [
     "Hop to the Inn",
     "Three strokes on the copper pan",
@@ -134,4 +138,54 @@ test "an ending of version 1 says nothing of dares" {
   go_straight_home(tab)
   tab.click("Copy the tale")
   expect not tab.screen().contains("dare") and tab.copied()?.contains("dare") == false
+  expect not tab.is_visible("Show me how")
+}
+
+// Notes the moves of "Show me how", tries the day again and makes them.
+fn expect_way_to_win(tab: BrowserTab) {
+  (ending, save) = (tab.screen(), tab.stored(:local, "clapper"))
+  tab.click("Show me how")
+  moves = tab.texts(css(".way li"))
+  expect moves.size <= 40 and moves.last() == "Stay for good"
+  tab.click("Show me how")
+  expect tab.screen() == ending and tab.stored(:local, "clapper") == save
+
+  follow(tab, ["Try this day again", "Start again"])
+  for move in moves {
+    expect not tab.is_visible("Show me how") and not tab.is_disabled(move)
+    tab.click(move)
+  }
+
+  expect tab.is_visible("You won 3 of 3 dares.") and tab.count(css(".way")) == 0
+}
+
+test "the moves of Show me how win all three, and it changes nothing" {
+  set_time_limit(120s)
+  tab = open_saved_game(
+    daring_save.replace("marta_funeral", each("marta_funeral", "marta_wedding"))
+  )
+  go_straight_home(tab)
+  expect_way_to_win(tab)
+}
+
+test "Show me how wins drawn dares, and leads to each day's own bell" {
+  set_time_limit(120s)
+
+  // Each of these seeds wanders home to a different bell.
+  seed = each(24, 19, 13, 10, 0)
+  dares = json.encode(Deck().draw(seed, none))
+  moves = json.encode(wander(cast_bells(seed), seed, 200))
+  expect_way_to_win(
+    open_saved_game("\{\"version\":2,\"seed\":{seed},\"dares\":{dares},\"moves\":{moves}\}")
+  )
+}
+
+test "Show me how lists nothing for an altered save that it can't win" {
+  set_time_limit(120s)
+
+  // Old Ives comes down only for Tam's horn, and seed 19's bell is his.
+  save = daring_save.replace(`"seed":1`, `"seed":19`).replace("marta_funeral", "quill_storm")
+  tab = open_saved_game(save.replace("[]", json.encode(wander(cast_bells(19), 19, 200))))
+  tab.click("Show me how")
+  expect tab.count(css(".way")) == 0 and tab.has_text(css(".aside"), "No way to win all three")
 }

@@ -6,10 +6,10 @@ import ../game
 import ../playback
 import ../rules/strikes { Strike }
 import ../words/challenges { score }
-import ../words/chronicle { account, blame, headline }
+import ../words/chronicle { account, blame, headline, move_in_words }
 import ../words/ending { arrival, reckoning, tale }
 import ../words/phrases { clock_time }
-import ./dare_list { DareList }
+import ./dare_list { DareList, ShowMeHow }
 import ./symbols { Token }
 
 fn stay() {
@@ -20,7 +20,7 @@ fn stay() {
 pub view Invitation() {
   <div class="invitation">
     <p>"This is your bell."</p>
-    <button on.click={stay()}>"Stay for good"</button>
+    <button on.click={stay()}>{move_in_words(:stay_for_good)}</button>
   </div>
 }
 
@@ -39,6 +39,7 @@ pub view Homecoming() {
   if game.dares is some(dares) {
     <p class="score">{score(dares, game.today)}</p>
     <DareList dares={dares}/>
+    <ShowMeHow dares={dares}/>
   }
   <div class="choices">
     <button

@@ -3,6 +3,7 @@ import icons { Icon }
 import ../game
 import ../rules/errands { Errands }
 import ../rules/valley { Road, Stop }
+import ../words/chronicle { move_in_words }
 import ../words/lines { hint_for }
 import ../words/phrases { capitalized, clock_time }
 
@@ -35,7 +36,7 @@ pub view RoadList() {
         data-tip="Everyone goes back to their post"
         on.click={game.play(:rest)}
       >
-        <Icon name={icons.hourglass}/>"Lie still for an hour"
+        <Icon name={icons.hourglass}/>{move_in_words(:rest)}
       </button>
     </header>
     <ul class="roads">
@@ -57,7 +58,7 @@ view Way(road: Road, stop: Stop) {
   }
 
   <li>
-    <button aria-label="Hop to the {stop.label}" disabled={not @is_open} on.click={hop()}>
+    <button aria-label={move_in_words(:walk(stop))} disabled={not @is_open} on.click={hop()}>
       <Icon name={if @is_open { icons.arrow_right } else { icons.lock }}/>
       {stop.label}
     </button>

@@ -3,7 +3,8 @@ import icons { Icon }
 import ../game
 import ../rules/sounds { max_strokes }
 import ../rules/things { Thing, things_at }
-import ../words/phrases { capitalized, joiner, strokes_in_words }
+import ../words/chronicle { move_in_words }
+import ../words/phrases { capitalized, joiner }
 import ./chord_board { NoteChip }
 import ./symbols { thing_icon }
 import ./villager_card
@@ -42,7 +43,7 @@ view ThingCard(thing: Thing) {
       <span>"Strike"</span>
       for strokes in 1..=max_strokes {
         <button
-          aria-label="{capitalized(strokes_in_words(strokes))} on the {thing.label}"
+          aria-label={move_in_words(:strike(thing, strokes))}
           on.click={game.play(:strike(thing, strokes))}
         >
           "{strokes}×"

@@ -1,13 +1,22 @@
 // Tells what came of a strike.
+import ../rules/day { Move }
 import ../rules/notes { Chord }
 import ../rules/strikes { Disturbance, Strike }
 import ../rules/villagers { Signal, alarm_raised_by }
 import ./lines { deed }
 import ./phrases { capitalized, listed, strokes_in_words }
 
-pub fn headline(strike: Strike) -> Text {
-  capitalized("{strokes_in_words(strike.strokes)} on the {strike.thing.label}")
+// What a move's button is called.
+pub fn move_in_words(move: Move) -> Text {
+  match move {
+    :walk(to) => "Hop to the {to.label}"
+    :strike(thing, strokes) => capitalized("{strokes_in_words(strokes)} on the {thing.label}")
+    :rest => "Lie still for an hour"
+    :stay_for_good => "Stay for good"
+  }
 }
+
+pub fn headline(strike: Strike) -> Text { move_in_words(:strike(strike.thing, strike.strokes)) }
 
 pub fn clue(strike: Strike, memory: Chord) -> Text {
   if strike.notes == memory.notes() { return "Every note is yours. This is the chord." }
