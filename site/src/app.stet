@@ -13,7 +13,7 @@ import ./views/dare_list { DareList }
 import ./views/guide { HelpButton, Prologue }
 import ./views/homecoming { Homecoming, Invitation }
 import ./views/map { ValleyMap }
-import ./views/news { News }
+import ./views/news { EarlierStrikes, News }
 import ./views/road_list { RoadList }
 import ./views/strike_list { StrikeList }
 import ./views/villager_card { VillagerCard }
@@ -111,6 +111,7 @@ view Here() {
         }
       </section>
       if game.dares is some(dares) { <DareList dares={dares}/> }
+      if game.today.strikes.size > 1 { <EarlierStrikes/> }
       <button class="small" on.click={game.try_again()}>"Try this day again"</button>
     </div>
   </div>

@@ -74,7 +74,8 @@ view HomeBell() {
   </svg>
 }
 
-view Chapter(strike: Strike) {
+// This also tells of earlier strikes during the day, when they can't be replayed.
+pub view Chapter(strike: Strike) {
   live is_playing = playback.progress?.strike.number == strike.number
 
   task keep_in_view {
@@ -89,15 +90,17 @@ view Chapter(strike: Strike) {
         <span class="kicker">"Strike {strike.number} · {clock_time(strike.time)} "</span>
         {headline(strike)}
       </h3>
-      <button
-        class="ghost icon"
-        aria-label="Replay strike {strike.number}"
-        data-tip="Replay it"
-        aria-pressed={@is_playing}
-        on.click={if @is_playing { playback.skip() } else { playback.show([strike]) }}
-      >
-        <Icon name={if @is_playing { icons.square } else { icons.play }}/>
-      </button>
+      if game.today.is_over {
+        <button
+          class="ghost icon"
+          aria-label="Replay strike {strike.number}"
+          data-tip="Replay it"
+          aria-pressed={@is_playing}
+          on.click={if @is_playing { playback.skip() } else { playback.show([strike]) }}
+        >
+          <Icon name={if @is_playing { icons.square } else { icons.play }}/>
+        </button>
+      }
     </header>
     if strike.disturbances().is_empty() { <p class="muted">"Nobody heard it."</p> }
     <ul>

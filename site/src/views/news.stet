@@ -1,8 +1,9 @@
-// What came of the latest strike.
+// What came of the latest strike, and of those before it.
 import ../game
 import ../playback
 import ../rules/strikes { Strike }
 import ../words/chronicle { account, clue, headline }
+import ./homecoming { Chapter }
 import ./symbols { Token }
 
 pub view News(strike: Strike) {
@@ -17,4 +18,22 @@ pub view News(strike: Strike) {
       </li>
     }
   </ul>
+}
+
+// They're drawn only while they're open, since a long day has thousands.
+pub view EarlierStrikes() {
+  var is_open = false
+
+  <button class="small" aria-expanded={@is_open} on.click={@is_open = not @is_open}>
+    "Earlier strikes"
+  </button>
+  if @is_open {
+    <ol>
+      for strike in game.today.strikes
+          if strike.number < game.today.strikes.size
+          key strike.number {
+        <Chapter strike={strike}/>
+      }
+    </ol>
+  }
 }
