@@ -52,9 +52,12 @@ li { margin: 0; }
 
 @keyframes appear { from { opacity: 0; } }
 
-/* What's scrolled into view has to clear the map, which sticks to the top of a phone's screen. */
+/* What's scrolled into view has to clear the map, which sticks to the top of a phone's screen,
+   and a strike's upshot, which sticks to the bottom. */
 @media (max-width: 999px) and (orientation: portrait) {
   html { scroll-padding-top: min(70vw, 450px); }
+  html:has(.fresh) { scroll-padding-bottom: 70px; }
+  html:has(.fresh .settled) { scroll-padding-bottom: 200px; }
 }
 
 @media (prefers-reduced-motion: reduce) {

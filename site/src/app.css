@@ -59,7 +59,10 @@ main.no-day { display: grid; grid-template: "masthead" 36px "notice" auto / minm
   h1 { font-size: 1.2rem; }
   .valley { align-self: stretch; }
   .panel { contain: none; overflow: visible; }
-  .reports { display: contents; }
+
+  /* The opening goes first and a strike's upshot sticks, so both need the whole column to move in. */
+  .columns-if-wide { display: flex; flex-direction: column; }
+  .reports, .reports > section:not(.opening) { display: contents; }
   .opening { order: -1; }
 }
 

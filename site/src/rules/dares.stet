@@ -51,6 +51,15 @@ pub fn Dares.each(self) -> List<Dare> { [:muddle(@muddle), :rumor(@rumor), :secr
 // `strike` is a strike's number.
 pub type Standing = open | won(strike: Int) | lost(by: Disturbance) | kept | not_won
 
+// The number of the strike that settled it, if one did.
+pub fn Standing.strike(self) -> Int? {
+  match self {
+    :won(strike) => strike
+    :lost(by) => by.strike
+    :open | :kept | :not_won => none
+  }
+}
+
 // The rumor that a disturbance makes true, if it's an alarm's doing and isn't a renewal.
 pub fn rumor_in(strike: Strike, disturbance: Disturbance) -> Rumor? {
   cause = try strike.waves[disturbance.wave].cause

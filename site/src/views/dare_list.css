@@ -1,6 +1,7 @@
-.dares { display: grid; gap: 6px; }
+.dares, .settled { display: grid; gap: 6px; }
+.settled { margin-bottom: 8px; }
 
-.dares li {
+.dare {
   --tone: var(--muted-foreground);
   display: grid;
   grid-template-columns: auto 1fr;
@@ -12,10 +13,10 @@
   line-height: 1.2;
 }
 
-.dares .won { --tone: var(--gold); }
-.dares .lost { --tone: #ff8f63; }
+.won { --tone: var(--gold); }
+.lost { --tone: #ff8f63; }
 .standing { color: var(--tone); font-size: 0.85rem; text-align: end; }
-.dares p { grid-column: span 2; }
+.dare p { grid-column: span 2; }
 .so-far, .aside { color: var(--muted-foreground); font-size: 0.85rem; font-style: italic; }
 
 button { flex: none; }

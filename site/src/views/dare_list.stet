@@ -11,10 +11,21 @@ pub view DareList(dares: Dares) {
   </ul>
 }
 
+// The dares that one strike settled, for its news.
+pub view SettledDares(dares: Dares, strike: Int) {
+  live settled = dares.each().filter(dare => dare.standing(game.today).strike() == strike)
+
+  if not @settled.is_empty() {
+    <ul class="settled" aria-label="Dares that it settled">
+      for i, dare in @settled key i { <DareRow dare={dare}/> }
+    </ul>
+  }
+}
+
 view DareRow(dare: Dare) {
   live standing = dare.standing(game.today)
 
-  <li class.won={@standing is :won(_) | :kept} class.lost={@standing is :lost(_)}>
+  <li class="dare" class.won={@standing is :won(_) | :kept} class.lost={@standing is :lost(_)}>
     <span class="kicker">"Dare · a {kind_of(dare)}"</span>
     <strong class="standing">{standing_in_words(@standing, game.today)}</strong>
     <p class="challenge">{challenge(dare)}</p>

@@ -1,14 +1,19 @@
 // What came of the latest strike, and of those before it.
 import ../game
 import ../playback
+import ../rules/day { move_length }
 import ../rules/strikes { Strike }
 import ../words/chronicle { account, clue, headline }
+import ./dare_list { SettledDares }
 import ./homecoming { Chapter }
 import ./symbols { Token }
 
 pub view News(strike: Strike) {
-  <h3 class="kicker">"Strike {strike.number} · {headline(strike)}"</h3>
-  <p class="clue">{clue(strike, game.today.tuning.memory)}</p>
+  <div class="upshot" class.fresh={game.today.time == strike.time + move_length}>
+    <h3 class="kicker">"Strike {strike.number} · {headline(strike)}"</h3>
+    <p class="clue">{clue(strike, game.today.tuning.memory)}</p>
+    if game.dares is some(dares) { <SettledDares dares={dares} strike={strike.number}/> }
+  </div>
   if strike.disturbances().is_empty() { <p>"Nobody heard it."</p> }
   <ul class="reactions">
     for i, disturbance in strike.disturbances() if playback.has_shown(disturbance) key i {
