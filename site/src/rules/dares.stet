@@ -1,6 +1,7 @@
 // A day's three dares, and how each of them stands. They only watch a day, and never change it.
 import json { Json }
 import ./day { Day, move_length }
+import ./settling { is_first_taking, settles, stands }
 import ./strikes { Disturbance, Strike }
 import ./things { things_at }
 import ./villagers { Alarm, Signal, alarm_raised_by, road_opened_by }
@@ -68,6 +69,15 @@ pub fn rumor_in(strike: Strike, disturbance: Disturbance) -> Rumor? {
 }
 
 fn Dare.settled_by(self, strike: Strike) -> Standing? {
+  claim (result is not none) == settles(strike, self)
+  claim if result is some(standing) {
+    if self is :secret(signal) {
+      standing is :lost(by) and by.signal == signal and is_first_taking(strike, by)
+    } else {
+      standing == :won(strike.number)
+    }
+  }
+
   is_won = match self {
     :muddle(signals) => {
       var errands = strike.outcome()
@@ -83,6 +93,8 @@ fn Dare.settled_by(self, strike: Strike) -> Standing? {
 }
 
 pub fn Dare.standing(self, day: Day) -> Standing {
+  claim stands(self, day, result)
+
   for strike in day.strikes {
     if @settled_by(strike) is some(standing) { return standing }
   }
@@ -92,5 +104,10 @@ pub fn Dare.standing(self, day: Day) -> Standing {
 
 // A kept secret counts as won.
 pub fn Dares.count_won(self, day: Day) -> Int {
+  spec muddle = if Dare.muddle(@muddle).standing(day) is :won(_) { 1 } else { 0 }
+  spec rumor = if Dare.rumor(@rumor).standing(day) is :won(_) { 1 } else { 0 }
+  spec secret = if Dare.secret(@secret).standing(day) is :kept { 1 } else { 0 }
+  claim result == muddle + rumor + secret
+
   @each().count(dare => dare.standing(day) is :won(_) | :kept)
 }

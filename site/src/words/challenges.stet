@@ -13,9 +13,8 @@ pub table kind_of(dare: Dare) -> Str {
 
 pub fn challenge(dare: Dare) -> Text {
   match dare {
-    :muddle([first, second, third]) =>
-      "Have {first.who.label} expect {first.meaning.label}, {second.who.label} {second.meaning.label} "
-        + "and {third.who.label} {third.meaning.label}, all at once."
+    :muddle([first, second, third]) => "Have {first.who.label} expect {first.meaning.label}, {second.who.label} {second.meaning.label} "
+      + "and {third.who.label} {third.meaning.label}, all at once."
     :rumor(rumor) => {
       (who, meaning) = (rumor.errand.who.label, rumor.errand.meaning.label)
       "Have {who} take {whose_alarm(rumor.alarm.raised_for())} for {meaning}."
