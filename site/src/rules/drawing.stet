@@ -50,6 +50,13 @@ pub fn Deck.new() -> Deck {
 
 // About one try in three makes sense, and can be won from every bell.
 pub fn Deck.draw(self, luck: Int, last: Dares?) -> Dares {
+  claim result.make_sense()
+  claim if last is some(earlier) {
+    any errand in result.muddle { not earlier.muddle.has(errand) }
+  }
+
+  claim every tuning in trial_tunings() { Trips(result, @outings).way_home(tuning) is not none }
+
   var rng = random.new(luck)
   tunings = trial_tunings()
   loop {
