@@ -54,6 +54,11 @@ fn read_save(text: Str) -> SavedGame? {
   if is_intact and not text.contains("null") { save } else { none }
 }
 
+// However many moves it has, a save never reads back with other dares.
+pub proof fn dares_read_back(save: SavedGame) {
+  claim if read_save(json.encode(save)) is some(again) { again.dares == save.dares }
+}
+
 // Drawing dares takes a tenth of a second, so a new game is made only if there's none to go on
 // with.
 const stand_in = SavedGame { seed: 0 }
