@@ -52,22 +52,26 @@ class Browser:
             raise RuntimeError(f"{method} failed: {reply}")
         return reply["result"]
 
-    def record(self, save, clicks, seconds):
-        """Opens a saved game, and returns the left and right channels as buttons are clicked."""
+    def evaluate(self, save, script, expression):
+        """Opens a saved game, running a script before it loads, and awaits an expression there."""
         target = self.call("Target.createTarget", url="about:blank")["targetId"]
         tab = self.call("Target.attachToTarget", targetId=target, flatten=True)["sessionId"]
         setup = f"localStorage.clear(); localStorage.clapper = {json.dumps(json.dumps(save))};"
         self.call("Page.enable", tab)
-        self.call("Page.addScriptToEvaluateOnNewDocument", tab, source=setup + RECORDER)
+        self.call("Page.addScriptToEvaluateOnNewDocument", tab, source=setup + script)
         self.call("Page.navigate", tab, url=self.address)
         while (tab, "Page.frameNavigated") not in self.events:
             self.receive()
-        expression = f"record({json.dumps(clicks)}, {seconds})"
         reply = self.call(
             "Runtime.evaluate", tab, expression=expression, awaitPromise=True, returnByValue=True
         )
         self.call("Target.closeTarget", targetId=target)
-        return [array.array("f", base64.b64decode(text)) for text in reply["result"]["value"]]
+        return reply["result"]["value"]
+
+    def record(self, save, clicks, seconds):
+        """Opens a saved game, and returns the left and right channels as buttons are clicked."""
+        channels = self.evaluate(save, RECORDER, f"record({json.dumps(clicks)}, {seconds})")
+        return [array.array("f", base64.b64decode(text)) for text in channels]
 
 
 def find_chromium():
