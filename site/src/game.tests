@@ -1,4 +1,4 @@
-// A save is only a seed and its moves, so the files in kept/ record what saves have meant so far.
+// A day is worked out from a seed and its moves, so the files in kept/ record what saves have meant so far.
 // If a test here fails, the days that players have kept would turn into others. Undo the change, or
 // else give the rules a new version, before you write those files again.
 import codec
