@@ -1,6 +1,6 @@
-// A day is worked out from a seed and its moves, so the files in kept/ record what saves have meant so far.
-// If a test here fails, the days that players have kept would turn into others. Undo the change, or
-// else give the rules a new version, before you write those files again.
+// A day is worked out from a seed and its moves, so the files in kept/ record what saves have meant
+// so far. If a test here fails, the days that players have kept would turn into others. Undo the
+// change, or else give the rules a new version, before you write those files again.
 import codec
 import sha256
 import test_tabs { BrowserTab, css, open_blank_tab, open_tab, wait }
