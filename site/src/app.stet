@@ -8,6 +8,7 @@ import ./art/places { Places }
 import ./audio/player
 import ./audio/speaker { Speaker, WebAudio }
 import ./game
+import ./rules/day { dawn }
 import ./views/chord_board { ChordBoard }
 import ./views/dare_list { DareList }
 import ./views/guide { HelpButton, Prologue }
@@ -90,9 +91,33 @@ view LostDay() {
   </section>
 }
 
+// This is the width at which app.css puts everything in one column.
+fn is_window_narrow() -> Bool { Window.matches_media("(max-width: 999px)") }
+
 view Here() {
+  var is_narrow = is_window_narrow()
+
+  // A first strike can lose the secret, so in a single column the dares have to be read before it.
+  live dares_go_first = @is_narrow and game.today.time == dawn and game.dares is not none
+
+  task follow_width {
+    loop {
+      await Window.wait_for(["resize"])
+      @is_narrow = is_window_narrow()
+    }
+  }
+
+  // The page may still be scrolled to the button that began the day.
+  task show_dares {
+    run while @dares_go_first
+    restart on game.dares
+
+    Window.scroll("html", 0, 0)
+  }
+
   <div class="columns-if-wide">
     <div class="choices">
+      if @dares_go_first and game.dares is some(dares) { <DareList dares={dares}/> }
       <header class="here">
         <h2 id="here" tabindex="-1">"The {game.today.stop.label}"</h2>
         <span class="clock">{clock_time(game.today.time)}</span>
@@ -110,7 +135,7 @@ view Here() {
           <Prologue/>
         }
       </section>
-      if game.dares is some(dares) { <DareList dares={dares}/> }
+      if not @dares_go_first and game.dares is some(dares) { <DareList dares={dares}/> }
       if game.today.strikes.size > 1 { <EarlierStrikes/> }
       <button class="small" on.click={game.try_again()}>"Try this day again"</button>
     </div>

@@ -24,6 +24,15 @@ pub fn open_saved_game(save: Str) -> BrowserTab {
   tab
 }
 
+pub fn open_phone(save: Str) -> BrowserTab {
+  tab = open_blank_tab()
+  tab.add_touch_screen()
+  tab.resize(390, 800)
+  tab.store(:local, "clapper", save)
+  tab.visit("/")
+  tab
+}
+
 // In this game the chord is C4 D4 D5 E5, and home is the chapel. The other bells are:
 // school C4 D4 C5 E5, hermitage A3 D4 C5 A5, tower C4 D4 A4 G5, and abbey G3 G4 D5 E5.
 pub fn open_known_game() -> BrowserTab { open_saved_game(`{"seed": 1}`) }
@@ -35,4 +44,15 @@ pub const daring_save: Text =
 
 pub fn is_drawn_at(tab: BrowserTab, selector: Str, x: Int, y: Int) -> Bool {
   tab.attribute(css(selector), "style") is some(style) and style.contains("{x}px {y}px")
+}
+
+// At 390 by 800, all three are below the map, on the screen and ahead of every strike button.
+pub fn expect_dares_first(tab: BrowserTab) {
+  (map, dares) = (tab.bounding_box(css(".valley")), tab.bounding_box(css(".dares")))
+  expect tab.texts(css(".dares .standing")) == ["Open", "Open", "Open"]
+  expect map.y + map.height <= dares.y and dares.y + dares.height <= 800.0
+  expect tab.bounding_boxes(css(".things button")).all(button => button.y >= dares.y + dares.height)
+
+  // A screen reader meets them in that order too.
+  expect tab.texts(css(".dares, .things"))[0].contains("Never let")
 }

@@ -9,7 +9,7 @@ import ./valley { Road, Stop, road_between }
 import ./villagers { Signal, Villager }
 
 // These are all in minutes.
-const dawn = 6 * 60
+pub const dawn = 6 * 60
 pub const move_length = 10
 pub const errand_length = 60
 

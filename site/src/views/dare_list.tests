@@ -1,7 +1,10 @@
 import json
 import test_tabs { BrowserTab, css, open_tab }
 import ../audio/speaker { Speaker }
-import ../helpers { SilentSpeaker, daring_save, follow, open_known_game, open_saved_game }
+import ../helpers {
+  SilentSpeaker, daring_save, expect_dares_first, follow, open_known_game, open_phone,
+  open_saved_game,
+}
 import ../rules/casting { cast_bells }
 import ../rules/drawing { Deck }
 import ../rules/model { wander }
@@ -188,4 +191,39 @@ test "Show me how lists nothing for an altered save that it can't win" {
   tab = open_saved_game(save.replace("[]", json.encode(wander(cast_bells(19), 19, 200))))
   tab.click("Show me how")
   expect tab.count(css(".way")) == 0 and tab.has_text(css(".aside"), "No way to win all three")
+}
+
+test "a phone shows even wordy dares before the strike buttons, until the first move" {
+  set_time_limit(120s)
+  tab = open_phone(
+    daring_save
+      .replace(`"wren_wolf","bram_fire","osk_flood"`, `"quill_storm","ives_flood","agnes_wedding"`)
+      .replace(`"horn","errand":"bram_dinner"`, `"whistle","errand":"marta_wedding"`)
+  )
+  expect_dares_first(tab)
+  tab.tap(each("One stroke on the horseshoe", "Hop to the Inn", "Lie still for an hour"))
+  expect tab.bounding_box(css(".dares")).y > tab.bounding_box(css(".roads")).y
+}
+
+test "a phone shows the dares again whenever it's back at dawn" {
+  set_time_limit(120s)
+  tab = open_phone(daring_save)
+  (is_home, button) = each(
+    (false, "Try this day again"),
+    (false, "New day"),
+    (true, "Try this day again"),
+    (true, "Get lost again"),
+  )
+  if is_home { go_straight_home(tab) } else { follow(tab, ["Lie still for an hour"]) }
+  tab.scroll_by(css(".panel"), 0.0, each(0.0, 300.0))
+  tab.tap(button)
+  tab.tap("Start again")
+  expect_dares_first(tab)
+}
+
+test "a laptop has the dares after the roads at dawn, and they follow a change of size" {
+  tab = open_saved_game(daring_save)
+  expect tab.bounding_box(css(".dares")).y > tab.bounding_box(css(".roads")).y
+  tab.resize(390, 800)
+  expect_dares_first(tab)
 }

@@ -1,7 +1,9 @@
 import json
-import test_tabs { BrowserTab, css, open_blank_tab, wait }
+import test_tabs { BrowserTab, css, wait }
 import ../audio/speaker { Speaker }
-import ../helpers { SilentSpeaker, daring_save, follow, open_known_game, open_saved_game }
+import ../helpers {
+  SilentSpeaker, daring_save, follow, open_known_game, open_phone, open_saved_game,
+}
 import ../rules/casting { cast_bells }
 import ../rules/model { wander }
 import ../rules/ways { winning_moves }
@@ -51,15 +53,6 @@ test "a strike's news has the dares that it settled, and no others" {
     == ["Won by strike 2", "Have Wren expect a wolf, Bram a fire and Osk a flood, all at once."]
   follow(tab, ["Three strokes on the anvil"])
   expect tab.count(css(".settled")) == 0
-}
-
-fn open_phone(save: Str) -> BrowserTab {
-  tab = open_blank_tab()
-  tab.add_touch_screen()
-  tab.resize(390, 800)
-  tab.store(:local, "clapper", save)
-  tab.visit("/")
-  tab
 }
 
 // All of it is on the screen, below the map.
