@@ -25,10 +25,12 @@ with Speaker = WebAudio {}
 
 // A day is forgotten only once the player has agreed, and only these may write to storage.
 claim before game.forget_day() { dialog.confirm returned true }
+claim before game.forget_day_for(_) { dialog.confirm returned true }
 claim before game.forget_moves() { dialog.confirm returned true }
 
 claim never uses Storage.set except [
   game.forget_day,
+  game.forget_day_for,
   game.forget_moves,
   game.play,
   game.keep_first_game,

@@ -1,8 +1,10 @@
 // The game that's being played, which the browser keeps.
+import browser { window }
 import json { Json }
 import storage
 import widgets/dialog
 import widgets/toasts
+import ./links { Address, Dawn, is_link, read_link, split_address }
 import ./playback
 import ./rules/casting { cast_bells }
 import ./rules/clues { Clues }
@@ -30,6 +32,10 @@ fn new_seed() -> Int { Random.below(1_000_000_000) }
 // The dares have a seed of their own, so they say nothing about the bells.
 fn new_game(seed: Int, last: Dares?) -> SavedGame {
   SavedGame { version: rules_version, seed, dares: @deck.draw(new_seed(), last) }
+}
+
+fn game_at(dawn: Dawn) -> SavedGame {
+  SavedGame { version: dawn.version, seed: dawn.seed, dares: dawn.dares }
 }
 
 fn read_save(text: Str) -> SavedGame? {
@@ -72,11 +78,27 @@ pub live is_unreadable = @saved.is_unreadable and not @saved.has_failed
 // While this is false, `today` is a stand-in that mustn't be shown or played.
 pub live has_day = @saved.found is not none and not @is_unreadable
 
+// The router won't do for this. It drops a lone `#`, and it tells of a pasted link so early that a
+// question about that would be declined at once, as it is by Back.
+fn current_address() -> Address { split_address(window.location.href) }
+
+var address = current_address()
+
+task follow_address {
+  loop {
+    await Window.wait_for(["hashchange"])
+    @saved.read_again()
+    @address = current_address()
+  }
+}
+
+live linked_game = read_link(@address.added).map(game_at)
+
 // The chord can be heard before the first move, so it has to be kept from the start.
 task keep_first_game {
   run while not @has_day and not @is_unreadable
 
-  @saved.set(new_game(new_seed(), none))
+  @saved.set(@linked_game else new_game(new_seed(), none))
 }
 
 // The slot doesn't count an unreadable save as an outside change.
@@ -177,4 +199,33 @@ pub action try_again() {
 pub fn forget_moves() {
   playback.skip()
   @saved.change(it => it.moves.clear())
+}
+
+// On a first visit there's nothing to ask, as `keep_first_game` has already kept the link's day.
+task follow_link {
+  run while is_link(@address.added) and (@has_day or @is_unreadable)
+  restart on @address
+
+  if @linked_game is some(linked) {
+    if @saved.found != linked and await agrees_to_link() { forget_day_for(linked) }
+  } else {
+    toasts.show("That link doesn't hold a day.")
+  }
+
+  // A link is followed once, and not at each reload. But another may have just been pasted over it.
+  if current_address() != @address { return }
+  window.history.replace_state(window.history.state, "", @address.plain)
+  @address.added = ""
+}
+
+fn agrees_to_link() -> Bool {
+  (question, _) = warning()
+  detail =
+    "You'll wake in the ditch at dawn of the link's day, which will replace the one you have."
+  await agrees_to_forget(question, detail)
+}
+
+pub fn forget_day_for(linked: SavedGame) {
+  playback.skip()
+  @saved.set(linked)
 }

@@ -21,7 +21,15 @@ pub fn Dawn.link(self) -> Text {
   "{opening}{@version}.{@seed}.{muddle}.{rumor}.{dares.secret.name}.end"
 }
 
-// Whether the end of an address, from its `#`, was meant for a link, however little of it is left.
+// `added` runs from the `#`, and is empty if there's none.
+pub data Address { plain: Text, added: Text }
+
+pub fn split_address(url: Str) -> Address {
+  at = url.find('#') else url.size
+  Address { plain: url[..at], added: url[at..] }
+}
+
+// Whether this was meant for a link, however little of it is left.
 pub fn is_link(added: Str) -> Bool {
   not added.is_empty() and (added.starts_with(opening) or opening.starts_with(added))
 }

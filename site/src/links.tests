@@ -1,4 +1,8 @@
-import ./helpers { daring_link }
+import test_tabs { BrowserTab, css, open_blank_tab, open_tab }
+import ./audio/speaker { Speaker }
+import ./helpers {
+  SilentSpeaker, daring_link, daring_save, expect_dares_first, follow, open_saved_game,
+}
 import ./rules/dares { usual_dares }
 
 // Links that have been sent can't be changed, so these have to go on meaning the same days.
@@ -49,3 +53,160 @@ test "a link with an unknown version, or dares that are missing or make no sense
 }
 
 expect not is_link("") and not is_link("#here") and not is_link("#days")
+
+const no_day = "That link doesn't hold a day."
+const at_the_inn = `{"seed":1,"moves":[{"walk":"inn"}]}`
+
+fn expect_usual_dawn(tab: BrowserTab) {
+  expect tab.texts(css("#here, .clock")) == ["The Ditch", "6:00 am"]
+  expect tab.is_visible("5 bells could be yours.") and tab.count(css(".upshot, dialog")) == 0
+  expect tab.texts(css(".challenge")) == [
+    "Have Wren expect a wolf, Bram a fire and Osk a flood, all at once.",
+    "Have Bram take Tam's horn for dinner.",
+    "Never let Marta expect a funeral.",
+  ]
+  expect tab.texts(css(".standing")) == ["Open", "Open", "Open"]
+}
+
+test "a link's day begins at once on a first visit, and is kept like any other" with test_tabs {
+  tab = open_tab("/{daring_link}")
+  expect_usual_dawn(tab)
+  expect tab.stored(:local, "clapper") == daring_save and tab.address() == "/"
+  dares = tab.texts(css(".challenge"))
+  tab.click("Hop to the Inn")
+  tab.reload()
+  expect tab.texts(css("#here, .clock")) == ["The Inn", "6:10 am"] and tab.count(css("dialog")) == 0
+  tab.close()
+
+  later = open_tab("/")
+  expect later.texts(css("#here, .clock")) == ["The Inn", "6:10 am"]
+  expect later.texts(css(".challenge")) == dares
+}
+
+test "a link's day can be played if there's no room to save it" with test_tabs {
+  tab = open_blank_tab()
+  tab.set_storage_full(true)
+  tab.visit("/{daring_link}")
+  expect_usual_dawn(tab)
+  tab.click("Hop to the Inn")
+  expect tab.texts(css("#here, .clock")) == ["The Inn", "6:10 am"]
+}
+
+test "a link replaces what the browser keeps only after a yes" with test_tabs {
+  save = each(
+    at_the_inn,
+    `{"seed":2}`,
+    daring_save.replace("[]", `[{"walk":"inn"}]`),
+    daring_save.replace("marta_funeral", "marta_wedding"),
+    "not a game",
+  )
+
+  // It's pasted into the open page, or opened in a tab of its own.
+  first = open_saved_game(save)
+  before = first.screen()
+  tab = if each(true, false) { first } else { open_blank_tab() }
+  tab.visit("/{daring_link}")
+  expect tab.stored(:local, "clapper") == save
+  tab.click("Cancel")
+  for _ in 0..2 {
+    expect tab.screen() == before and tab.stored(:local, "clapper") == save
+    tab.reload()
+  }
+
+  tab.visit("/{daring_link}")
+  tab.click("Start again")
+  expect_usual_dawn(tab)
+  expect_usual_dawn(first)
+  expect tab.stored(:local, "clapper") == daring_save and tab.address() == "/"
+}
+
+test "a link asks nothing if its day is already kept, at dawn" with test_tabs {
+  tab = open_saved_game(daring_save)
+  tab.visit("/{daring_link}")
+  expect_usual_dawn(tab)
+  expect tab.address() == "/"
+}
+
+test "a link asks about a save that its tab hadn't heard of, and not about one that's gone"
+    with test_tabs {
+  tab = open_saved_game(daring_save)
+  save = each(some(Text(at_the_inn)), none)
+  tab.store(:local, "clapper", save, is_heard: false)
+  tab.visit("/{daring_link}")
+  if save is not none {
+    expect tab.stored(:local, "clapper") == save
+    tab.click("Start again")
+  }
+
+  expect_usual_dawn(tab)
+  expect tab.stored(:local, "clapper") == daring_save
+}
+
+test "a yes to a link doesn't forget what another tab has saved meanwhile" with test_tabs {
+  first = open_saved_game(at_the_inn)
+  second = open_tab("/{daring_link}")
+  first.click("Hop to the Forge")
+  second.click("Start again")
+  expect second.is_visible(
+    "Another tab has just changed your kept day, so it hasn't been forgotten."
+  )
+  for tab in [first, second] {
+    expect tab.texts(css("#here, .clock")) == ["The Forge", "6:20 am"]
+  }
+}
+
+test "a link that's pasted over a question, or over another link, is the one that a yes opens"
+    with test_tabs {
+  tab = open_saved_game(at_the_inn)
+  if each(true, false) { tab.click("New day") } else { tab.visit("/#day=1.7.end") }
+  tab.visit("/{daring_link}")
+  tab.click("Start again")
+  expect_usual_dawn(tab)
+  expect tab.stored(:local, "clapper") == daring_save
+}
+
+test "a link stops a strike that's still playing out" with test_tabs, Speaker = SilentSpeaker {} {
+  tab = open_saved_game(at_the_inn)
+  tab.click("Five strokes on the soup pot")
+  tab.visit("/{daring_link}")
+  tab.click("Start again")
+  expect tab.count(css(".thought, .ripple")) == 0
+}
+
+test "a link that's cut short says so, and a first visit has a day of its own" with test_tabs {
+  set_time_limit(120s)
+  tab = open_tab("/{daring_link[..each(daring_link.size - 1, daring_link.size / 2, 3, 1)]}")
+  expect tab.is_visible(no_day) and tab.count(css(".challenge")) == 3 and tab.address() == "/"
+  expect tab.stored(:local, "clapper") is some(save) and not save.contains(`"seed":1,`)
+}
+
+test "a link that holds no day leaves what the browser keeps" with test_tabs {
+  save = each(at_the_inn, "not a game")
+  before = open_saved_game(save).texts(css("h2, .clock"))
+  tab = open_tab("/{daring_link.replace("=2.", "=3.")}")
+  expect tab.is_visible(no_day) and tab.count(css("dialog")) == 0
+  expect tab.texts(css("h2, .clock")) == before and tab.stored(:local, "clapper") == save
+}
+
+test "an address that isn't a link is left alone" with test_tabs {
+  address = each("/", "/#here", "/?day=1")
+  tab = open_tab(address)
+  expect not tab.is_visible(no_day) and tab.address() == address
+}
+
+test "a phone shows a link's dares without scrolling" with test_tabs {
+  set_time_limit(120s)
+  tab = open_blank_tab()
+  tab.add_touch_screen()
+  tab.resize(390, 800)
+  has_own_day = each(false, true)
+  if has_own_day {
+    tab.visit("/")
+    tab.scroll_by(css(".prologue"), 0.0, 600.0)
+  }
+
+  tab.visit("/{daring_link}")
+  if has_own_day { tab.tap("Start again") }
+  expect_usual_dawn(tab)
+  expect_dares_first(tab)
+}
