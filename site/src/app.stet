@@ -12,7 +12,7 @@ import ./rules/day { dawn }
 import ./views/chord_board { ChordBoard }
 import ./views/dare_list { DareList }
 import ./views/guide { HelpButton, Prologue }
-import ./views/homecoming { Homecoming, Invitation }
+import ./views/homecoming { DayButtons, Homecoming, Invitation }
 import ./views/map { ValleyMap }
 import ./views/news { EarlierStrikes, News }
 import ./views/road_list { RoadList }
@@ -139,7 +139,7 @@ view Here() {
       </section>
       if not @dares_go_first and game.dares is some(dares) { <DareList dares={dares}/> }
       if game.today.strikes.size > 1 { <EarlierStrikes/> }
-      <button class="small" on.click={game.try_again()}>"Try this day again"</button>
+      <DayButtons/>
     </div>
   </div>
 }

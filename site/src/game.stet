@@ -34,6 +34,8 @@ fn new_game(seed: Int, last: Dares?) -> SavedGame {
   SavedGame { version: rules_version, seed, dares: @deck.draw(new_seed(), last) }
 }
 
+fn SavedGame.dawn(self) -> Dawn { Dawn { version: @version, seed: @seed, dares: @dares } }
+
 fn game_at(dawn: Dawn) -> SavedGame {
   SavedGame { version: dawn.version, seed: dawn.seed, dares: dawn.dares }
 }
@@ -91,6 +93,8 @@ task follow_address {
     @address = current_address()
   }
 }
+
+pub fn link_to_today() -> Text { current_address().plain + @saved.value.dawn().link() }
 
 live linked_game = read_link(@address.added).map(game_at)
 

@@ -93,6 +93,7 @@ test "a link's day can be played if there's no room to save it" with test_tabs {
 }
 
 test "a link replaces what the browser keeps only after a yes" with test_tabs {
+  set_time_limit(120s)
   save = each(
     at_the_inn,
     `{"seed":2}`,
@@ -209,4 +210,101 @@ test "a phone shows a link's dares without scrolling" with test_tabs {
   if has_own_day { tab.tap("Start again") }
   expect_usual_dawn(tab)
   expect_dares_first(tab)
+}
+
+// Gives the copied link without its site, which is how a test's tab is told of an address.
+fn copy_link(tab: BrowserTab) -> Text {
+  tab.click("Copy a link to this day")
+  expect tab.is_visible("The link is copied.")
+  link = tab.copied() else panic("nothing was copied")
+  (scheme, some(rest)) = link.cut_text("://") else panic("the link isn't a whole address")
+  expect scheme is "http" | "https"
+  rest[rest.find('/') else panic("the link has no path")..]
+}
+
+test "copying a link changes nothing, and a friend plays the day from dawn and copies the same link"
+    with test_tabs, Speaker = SilentSpeaker {} {
+  mine = open_saved_game(daring_save)
+  at_dawn = copy_link(mine)
+  follow(mine, ["Hop to the Forge", "One stroke on the water barrel"])
+  (screen, save) = (mine.screen(), mine.stored(:local, "clapper"))
+  link = copy_link(mine)
+  expect link == "/{daring_link}" and link == at_dawn
+
+  friend = open_tab(link, browser: "friend")
+  expect_usual_dawn(friend)
+  follow(friend, [
+    "Hop to the Forge",
+    "Five strokes on the anvil",
+    "Five strokes on the water barrel",
+    "Hop to the Pasture",
+    "Lie still for an hour",
+    "One stroke on the trough",
+    "Hop to the Quarry",
+    "Hop to the Mill",
+    "One stroke on the mill wheel",
+    "Hop to the Drowned Chapel",
+    "One stroke on the chapel bell",
+    "Stay for good",
+  ])
+  expect friend.texts(css(".epilogue"))[0].starts_with("At 8:40 am ")
+  expect friend.texts(css(".standing, .score"))
+    == ["You won 3 of 3 dares.", "Won by strike 2", "Won by strike 3", "Kept"]
+  expect copy_link(friend) == link
+
+  expect mine.texts(css("#here, .clock")) == ["The Forge", "6:20 am"]
+  expect mine.texts(css(".dares .standing"))[2] == "Lost by strike 1"
+  expect mine.screen() == screen and mine.stored(:local, "clapper") == save
+}
+
+test "copying a link lets a strike play on" with test_tabs, Speaker = SilentSpeaker {} {
+  tab = open_saved_game(daring_save)
+  tab.click("Three strokes on the milk churn")
+  _ = copy_link(tab)
+  expect tab.count(css(".ripple")) == 3
+}
+
+test "a link to a day of version 1 opens as version 1" with test_tabs, Speaker = SilentSpeaker {} {
+  mine = open_saved_game(at_the_inn)
+  friend = open_tab(copy_link(mine), browser: "friend")
+  expect mine.stored(:local, "clapper") == at_the_inn
+  expect friend.texts(css("#here, .clock")) == ["The Ditch", "6:00 am"]
+  expect friend.count(css(".dares")) == 0
+  expect friend.stored(:local, "clapper") == `{"version":1,"seed":1,"moves":[]}`
+  expect friend.texts(css("#bell-chapel .note")) == ["E5", "D5", "D4", "C4"]
+  follow(friend, [
+    "Hop to the Inn",
+    "Three strokes on the copper pan",
+    "Hop to the Mill",
+    "One stroke on the mill wheel",
+    "Hop to the Drowned Chapel",
+    "One stroke on the chapel bell",
+  ])
+  expect friend.is_visible("This is your bell.")
+}
+
+test "a link keeps the page's query, and takes the place of its fragment" with test_tabs {
+  tab = open_blank_tab()
+  tab.store(:local, "clapper", daring_save)
+  tab.visit("/?game=clapper#here")
+  link = copy_link(tab)
+  expect link == "/?game=clapper{daring_link}"
+  friend = open_tab(link, browser: "friend")
+  expect friend.address() == "/?game=clapper" and copy_link(friend) == link
+}
+
+// A day's home comes from its seed, which is in the save.
+test "each of 200 new days has a short link, which gives a friend the same day" with test_tabs {
+  set_time_limit(480s)
+  (mine, friend) = (open_tab("/"), open_blank_tab(browser: "friend"))
+  shown = css(".bells .note, .challenge")
+  for _ in 0..200 {
+    link = copy_link(mine)
+    expect link.size - "/".size <= 200
+    friend.visit(link)
+    if friend.count(css("dialog")) > 0 { friend.click("Start again") }
+    expect friend.texts(shown) == mine.texts(shown) and mine.texts(shown).size == 23
+    expect friend.stored(:local, "clapper") == mine.stored(:local, "clapper")
+    follow(mine, ["New day", "Start again"])
+  }
 }

@@ -26,6 +26,7 @@ h2 { color: var(--gold); font-size: 2.2rem; font-style: italic; font-weight: 500
 .score { color: var(--gold); font-size: 1.1rem; font-style: italic; }
 .choices { display: flex; flex-wrap: wrap; gap: 6px; }
 .choices button { flex: 1; }
+.day-buttons { width: 100%; }
 
 .chapter { margin-inline: -14px; padding: 10px 14px; border-top: 1px solid #3a3e50; transition: background 0.4s; }
 .playing { background: var(--raised); box-shadow: inset 3px 0 var(--gold); }

@@ -24,11 +24,21 @@ pub view Invitation() {
   </div>
 }
 
-action copy_tale() {
+action copy_out(what: Text, text: Text) {
   skip if running
 
-  is_copied = await Clipboard.write(tale(game.today, dares: game.dares))
-  toasts.show(if is_copied { "The tale is copied." } else { "This browser wouldn't copy it." })
+  is_copied = await Clipboard.write(text)
+  toasts.show(if is_copied { "The {what} is copied." } else { "This browser wouldn't copy it." })
+}
+
+// These two stay side by side, during the day and in the ending.
+pub view DayButtons() {
+  <div class="choices day-buttons">
+    <button class="small" on.click={game.try_again()}>"Try this day again"</button>
+    <button class="small" on.click={copy_out("link", game.link_to_today())}>
+      "Copy a link to this day"
+    </button>
+  </div>
 }
 
 pub view Homecoming() {
@@ -50,8 +60,10 @@ pub view Homecoming() {
     >
       if playback.show.running { "Stop the replay" } else { "Replay the day" }
     </button>
-    <button class="small" on.click={copy_tale()}>"Copy the tale"</button>
-    <button class="small" on.click={game.try_again()}>"Try this day again"</button>
+    <button class="small" on.click={copy_out("tale", tale(game.today, dares: game.dares))}>
+      "Copy the tale"
+    </button>
+    <DayButtons/>
     <button class="small" on.click={game.start_new_day()}>"Get lost again"</button>
   </div>
   <ol>
