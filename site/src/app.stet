@@ -1,4 +1,5 @@
 import icons { Icon }
+import site
 import widgets/dialog
 import widgets/toasts
 import widgets/tooltips
@@ -20,6 +21,9 @@ import ./views/strike_list { StrikeList }
 import ./views/villager_card { VillagerCard }
 import ./words/lines { scene_at }
 import ./words/phrases { clock_time }
+
+// The site works in any folder.
+const config = site.Config { base: "./" }
 
 with Speaker = WebAudio {}
 

@@ -4,7 +4,7 @@ import json { Json }
 import storage
 import widgets/dialog
 import widgets/toasts
-import ./links { Address, Dawn, is_link, read_link, split_address }
+import ./links { Address, Dawn, is_link, is_playable, link_reads_back, read_link, split_address }
 import ./playback
 import ./rules/casting { cast_bells }
 import ./rules/clues { Clues }
@@ -65,6 +65,15 @@ fn read_save(text: Str) -> SavedGame? {
 // However many moves it has, a save never reads back with other dares.
 pub proof fn dares_read_back(save: SavedGame) {
   claim if read_save(json.encode(save)) is some(again) { again.dares == save.dares }
+}
+
+// A link gives the whole of a day but its moves.
+pub proof fn link_holds_same_day(save: SavedGame) {
+  claim if is_playable(save.dawn()) {
+    read_link(save.dawn().link()) is some(dawn) and game_at(dawn) == SavedGame { ..save, moves: [] }
+  }
+
+  link_reads_back(save.dawn())
 }
 
 // Drawing dares takes a tenth of a second, so a new game is made only if there's none to go on

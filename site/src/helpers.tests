@@ -43,8 +43,7 @@ pub const daring_save: Text =
     + `"rumor":{"alarm":"horn","errand":"bram_dinner"},"secret":"marta_funeral"},"moves":[]}`
 
 // What a link to that day adds to the page's address.
-pub const daring_link =
-  "#day=2.1.wren_wolf.bram_fire.osk_flood.horn.bram_dinner.marta_funeral.end"
+pub const daring_link = "#day=2.1.wren_wolf.bram_fire.osk_flood.horn.bram_dinner.marta_funeral.end"
 
 pub fn is_drawn_at(tab: BrowserTab, selector: Str, x: Int, y: Int) -> Bool {
   tab.attribute(css(selector), "style") is some(style) and style.contains("{x}px {y}px")

@@ -13,7 +13,16 @@ const opening = "#day="
 // A day before its first move. It has dares in version 2 of the rules, and none in version 1.
 pub data Dawn { version: Int, seed: Int, dares: Dares? }
 
+pub spec fn is_playable(dawn: Dawn) -> Bool {
+  match dawn.dares {
+    none => dawn.version == 1
+    some(dares) => dawn.version == 2 and dares.make_sense()
+  }
+}
+
 pub fn Dawn.link(self) -> Text {
+  claim result.size <= 200
+
   dares = @dares else return "{opening}{@version}.{@seed}.end"
   [first, second, third] = dares.muddle
   muddle = "{first.name}.{second.name}.{third.name}"
@@ -35,6 +44,8 @@ pub fn is_link(added: Str) -> Bool {
 }
 
 pub fn read_link(added: Str) -> Dawn? {
+  claim if result is some(dawn) { is_playable(dawn) }
+
   match (try added.strip_prefix(opening)).split('.').list() {
     ["1", seed, "end"] => Dawn { version: 1, seed: try seed.to_int(), dares: none }
     ["2", seed, first, second, third, alarm, errand, secret, "end"] => {
@@ -52,4 +63,13 @@ pub fn read_link(added: Str) -> Dawn? {
     }
     else => none
   }
+}
+
+pub proof fn link_reads_back(dawn: Dawn) {
+  claim if is_playable(dawn) { read_link(dawn.link()) == dawn }
+}
+
+pub proof fn cut_link_holds_no_day(dawn: Dawn, left: Str) {
+  require left.bytes.is_prefix_of(dawn.link().bytes) and 0 < left.size < dawn.link().size
+  claim is_link(left) and read_link(left) is none
 }

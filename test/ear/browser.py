@@ -52,14 +52,19 @@ class Browser:
             raise RuntimeError(f"{method} failed: {reply}")
         return reply["result"]
 
-    def evaluate(self, save, script, expression):
-        """Opens a saved game, running a script before it loads, and awaits an expression there."""
+    def evaluate(self, save, script, expression, address=None):
+        """Opens a saved game, running a script before it loads, and awaits an expression there.
+
+        If the save is None, it's a first visit.
+        """
         target = self.call("Target.createTarget", url="about:blank")["targetId"]
         tab = self.call("Target.attachToTarget", targetId=target, flatten=True)["sessionId"]
-        setup = f"localStorage.clear(); localStorage.clapper = {json.dumps(json.dumps(save))};"
+        setup = "localStorage.clear();"
+        if save is not None:
+            setup += f"localStorage.clapper = {json.dumps(json.dumps(save))};"
         self.call("Page.enable", tab)
         self.call("Page.addScriptToEvaluateOnNewDocument", tab, source=setup + script)
-        self.call("Page.navigate", tab, url=self.address)
+        self.call("Page.navigate", tab, url=address or self.address)
         while (tab, "Page.frameNavigated") not in self.events:
             self.receive()
         reply = self.call(

@@ -24,20 +24,31 @@ pub view Invitation() {
   </div>
 }
 
-action copy_out(what: Text, text: Text) {
-  skip if running
-
+fn copy_out(what: Str, text: Str) {
   is_copied = await Clipboard.write(text)
   toasts.show(if is_copied { "The {what} is copied." } else { "This browser wouldn't copy it." })
+}
+
+action copy_tale() {
+  skip if running
+
+  await copy_out("tale", tale(game.today, dares: game.dares))
+}
+
+action copy_link() {
+  skip if running
+
+  // The day is worked out from its save, so this leaves it as it is.
+  claim never uses Storage.set
+
+  await copy_out("link", game.link_to_today())
 }
 
 // These two stay side by side, during the day and in the ending.
 pub view DayButtons() {
   <div class="choices day-buttons">
     <button class="small" on.click={game.try_again()}>"Try this day again"</button>
-    <button class="small" on.click={copy_out("link", game.link_to_today())}>
-      "Copy a link to this day"
-    </button>
+    <button class="small" on.click={copy_link()}>"Copy a link to this day"</button>
   </div>
 }
 
@@ -60,9 +71,7 @@ pub view Homecoming() {
     >
       if playback.show.running { "Stop the replay" } else { "Replay the day" }
     </button>
-    <button class="small" on.click={copy_out("tale", tale(game.today, dares: game.dares))}>
-      "Copy the tale"
-    </button>
+    <button class="small" on.click={copy_tale()}>"Copy the tale"</button>
     <DayButtons/>
     <button class="small" on.click={game.start_new_day()}>"Get lost again"</button>
   </div>

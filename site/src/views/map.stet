@@ -25,7 +25,7 @@ view Scene(edit zoom: Zoom) {
     aria-label="The valley"
   >
     <Sky time={game.shown_time}/>
-    <image href="/landscape.svg" width={width} height={height}/>
+    <image href="landscape.svg" width={width} height={height}/>
     for road in Road.all { <RoadLine road={road}/> }
     for stop in Stop.all {
       <ellipse class="clearing" cx={stop.at.x} cy={stop.at.y} rx="17" ry="8"/>
