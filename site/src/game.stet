@@ -69,7 +69,7 @@ pub proof fn dares_read_back(save: SavedGame) {
 
 // A link gives the whole of a day but its moves.
 pub proof fn link_holds_same_day(save: SavedGame) {
-  claim if is_playable(save.dawn()) {
+  claim if is_playable(save.version, save.dares) {
     read_link(save.dawn().link()) is some(dawn) and game_at(dawn) == SavedGame { ..save, moves: [] }
   }
 
