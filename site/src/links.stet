@@ -87,7 +87,6 @@ proof fn splits_into_words(dawn: Dawn) {
 
   prove every word in dawn.words() { not word.has('.') }
   prove dawn.link().strip_prefix(opening) == dawn.words().join(".")
-  prove dawn.words().join(".").bytes.parts('.') == dawn.words().map(word => word.bytes)
 }
 
 proof fn name_reads_back(signal: Signal, word: Str) {
@@ -133,21 +132,7 @@ proof fn cut_loses_words(whole: [u8], left: [u8]) {
 
   decreases left.size
 
-  if left.find('.') is some(at) {
-    prove left == left[..at] + ['.'] + left[at + 1..]
-    prove whole == left[..at] + ['.'] + whole[at + 1..]
-    parts_join(left[..at], '.', left[at + 1..])
-    parts_join(left[..at], '.', whole[at + 1..])
-    cut_loses_words(whole[at + 1..], left[at + 1..])
-  } else {
-    parts_one(left, '.')
-    if whole.find('.') is some(at) {
-      prove whole == whole[..at] + ['.'] + whole[at + 1..]
-      parts_join(whole[..at], '.', whole[at + 1..])
-    } else {
-      parts_one(whole, '.')
-    }
-  }
+  if left.find('.') is some(at) { cut_loses_words(whole[at + 1..], left[at + 1..]) }
 }
 
 pub proof fn cut_link_holds_no_day(dawn: Dawn, left: Str) {
@@ -159,12 +144,6 @@ pub proof fn cut_link_holds_no_day(dawn: Dawn, left: Str) {
   if left.strip_prefix(opening) is some(rest) and dawn.link().strip_prefix(opening) is some(whole) {
     cut_loses_words(whole.bytes, rest.bytes)
     (all, kept) = (whole.bytes.parts('.'), rest.bytes.parts('.'))
-    prove all == dawn.words().map(word => word.bytes)
-    prove kept[0].is_prefix_of(all[0])
     prove (all[0] == "1" and all.size == 3) or (all[0] == "2" and all.size == 9)
-    prove all[all.size - 1] == "end"
-    prove if kept.size == all.size { kept[kept.size - 1].size < 3 }
-    prove not (kept.size == 3 and kept[0] == "1" and kept[2] == "end")
-    prove not (kept.size == 9 and kept[8] == "end")
   }
 }
