@@ -206,6 +206,7 @@ pub action try_again() {
   detail = "You'll wake in the ditch with the same {same}, and your moves will be forgotten."
   if not await agrees_to_forget("Go back to dawn?", detail) { return }
   forget_moves()
+  Window.scroll("html", 0, 0)
   Window.focus("here")
 }
 

@@ -221,6 +221,12 @@ test "a phone shows the dares again whenever it's back at dawn" {
   expect_dares_first(tab)
 }
 
+test "a phone shows the dares if a day is tried again before its first move" {
+  tab = open_phone(daring_save)
+  follow(tab, ["Try this day again", "Start again"])
+  expect_dares_first(tab)
+}
+
 test "a laptop has the dares after the roads at dawn, and they follow a change of size" {
   tab = open_saved_game(daring_save)
   expect tab.bounding_box(css(".dares")).y > tab.bounding_box(css(".roads")).y
