@@ -1,0 +1,64 @@
+# Reviews
+
+## 2027-01-08, at e720c8a
+
+I tried the built site in Chromium, served from a folder. "The usual link" below is the page's address
+and `#day=2.1.wren_wolf.bram_fire.osk_flood.horn.bram_dinner.marta_funeral.end`.
+
+### Bugs, worst first
+
+1. **A cut link that's opened in a background tab gives another day, and never says so.**
+   - Input: on a first visit, open the usual link without its last character in a background tab, as
+     a middle click does. Go to that tab six seconds later, or more.
+   - Right: the friend sees "That link doesn't hold a day.", as in the ticket's case 5. Nothing else
+     tells them that these aren't the sender's bells and dares.
+   - Seen: a new day at dawn, with no message, and the link gone from the address. The message was
+     there after 2 and 4 seconds, and gone after 6, 8 and 12. With a kept day it's missed too.
+2. **A first visit writes over a day that another tab has just kept.**
+   - Input: in a browser with no save, open the plain address and, within a tenth of a second, the
+     usual link in a second tab, as "Open all" or a restored session could.
+   - Right: the link's day is kept, or the link asks. README.md said that a first visit never writes
+     over a save.
+   - Seen: both tabs show a random day, with no question or message, and the link is gone from the
+     address. That was 15 tries of 15 with the tabs up to 0.1 s apart, 3 of 5 at 0.15 s, and none
+     from 0.2 s. Two different links that were opened together lost one of them in 4 tries of 5.
+3. **A yes in a tab that couldn't save erases another tab's day, which it never showed.**
+   - Input: with storage full and no save, open the usual link in tab A, and hop to the Forge. Free
+     the storage, open the plain address in tab B, and hop to the Inn. In A, press "New day" or paste
+     a link, and then "Start again".
+   - Right: B's day stays, or the question says that it will go. A kept day "is replaced only when you
+     agree", and "Give up on this day?" was asked of A's. A move or another try in A does spare B's.
+   - Seen: B's day and its move are replaced, in storage and in B, with no word of it.
+4. **A link fails partway if its address has a name and password.**
+   - Input: on a first visit, open the usual link with `me:pw@` before its host, as for a site that's
+     behind a password. Hop to the Inn, and reload.
+   - Right: it opens without an error, as the plain address does with `me:pw@`, and a reload doesn't
+     follow the link again (README.md).
+   - Seen: the day opens with "Something went wrong.", and the link stays in the address. The reload
+     asks "Give up on this day?".
+
+### For the owner to decide
+
+- **Should a link have a checksum?** `#day=1.987656102.end` with its last digit lost opens other
+  bells, and says nothing.
+- **Should a link whose dares can't be won be refused?** The usual link with the muddle
+  `wren_wolf.ives_flood.agnes_dinner` opens, and the instructions say that all three can be won. Only
+  in the ending does "Show me how" say that it found no way.
+- **Should a link stay in the address if its day couldn't be saved?** With storage full or blocked, the
+  page warns and the day plays, but a reload can't bring that day back.
+- **Should a reload at dawn go back to the dares on a phone?** It keeps the place that was scrolled to,
+  so they can be behind the map.
+
+### Nothing wrong was found in
+
+- 100 new days. Each one's link gave a friend the same save, bells and dares, and at 390 by 800 the
+  dares ended 687 px down at most.
+- Random play of those days, up to 18,827 strikes, against a model that I wrote in Python. It agreed
+  with the ending on who took each sound for what, on all 365,779 blames and on every standing. In it,
+  each "Show me how" was allowed, reached home and won all three.
+- Links with the largest, least and overflowing seeds, odd text, or something after their end.
+- A link with Back, Forward, Escape or a reload during its question, or over a villager's card.
+- The real clipboard: allowed, denied, and on a page that isn't secure.
+- Play in one tab with storage blocked, or full and then freed.
+
+I didn't listen to the sound, or try another browser.
