@@ -62,3 +62,55 @@ and `#day=2.1.wren_wolf.bram_fire.osk_flood.horn.bram_dinner.marta_funeral.end`.
 - Play in one tab with storage blocked, or full and then freed.
 
 I didn't listen to the sound, or try another browser.
+
+## 2027-01-08, at f758a3c
+
+The code is the same as above, so I left those four bugs, and links, alone. I tried the built site in
+Chromium with mouse, touch and key events, and recorded its sound. "The usual link" is as above.
+
+### Bugs
+
+1. **On a phone that's held sideways, a strike loses the secret with no sign of it on the screen.**
+   - Input: open the usual link at 800 by 390, scroll down to the milk churn, and strike it once.
+   - Right: "Lost by strike 1" and the clue are in view. README.md says that on a phone "the clue and
+     any dare that the strike settled stay at the bottom of the screen until the next move". The
+     owner asked for that only at 390 by 800, so it may be README.md that says too much.
+   - Seen: the churn's notes change color, but the clue's sentence and the lost secret are over 200 px
+     below the screen. The loss was out of view with the button at the top, middle or bottom. So was a
+     won muddle at the Forge, unless its button was at the very top.
+
+### For the owner to decide
+
+- **Should the ending seem to credit an alarm with a rumor that wasn't won?** Open the usual link with
+  `whistle.marta_wedding` for `horn.bram_dinner`, a rumor that 14 of 400 new days had. Hop to the
+  Forge, strike the anvil five times, and go home. Marta's second line has "Begun by strike 1, by way
+  of Wren's whistle", yet "Have Marta take Wren's whistle for a wedding." is "Not won". The standing is
+  right, since the anvil began her errand. An earlier ticket kept that line, before there were dares.
+- **Should a laptop show the dares at dawn too?** At 1280 by 720 the secret is below the first screen,
+  and at 1024 by 700 all three are. So the first strike can still lose it unread.
+- **Should a double click on the map hop?** It zooms, but on the Inn's roof at dawn it also hops there,
+  which can't be taken back. A double tap does the same.
+- **Should striking a bell cut off a chord that's being listened to?** In the usual day, listen to the
+  wind in the abbey bell, and strike the chapel's a second later. Six notes sound, G3 C4 D4 G4 D5 E5,
+  for a chord of four. Listening does cut off a strike.
+- **Should stopping be silent?** After "Stop the replay" in the first of five strokes, the other four
+  still land. A chord also rings on when another tab mutes, though its own tab shows as muted.
+- **Where should the focus go after "Get lost again"?** After a yes, nothing has it. "Try this day
+  again" gives it to the stop's heading.
+
+### Nothing wrong was found in
+
+- The notes, strokes and loudness of all 19 plain things, and the notes of a bell with 40 chords.
+- 400 quick chords and 300 quick strikes on a live AudioContext, which kept time, and whose memory
+  leveled off. Play with no AudioContext, and Mute with storage full, blocked or spoiled.
+- Double clicks on hops, "Stay for good" and the questions, at five sizes. Dragging the map from a
+  signpost, and tapping each villager on a phone. Nobody hides another, or the middle of a signpost.
+- Tabbing both ways at nine sizes, where the focus was never wholly hidden. The strike and road buttons
+  could be reached on screens as small as 320 by 454 and 384 by 400.
+- A tab that was frozen, or come back to by Back, after another had moved, begun a new day or spoiled
+  the save. Two tabs that took turns 0.05 s apart lost no move.
+- 16 odd or damaged saves, such as with a field twice or six strokes. Each was left as it was.
+- A whole replay on a phone and a laptop. A strike after 5,000 others took about 0.1 s, though opening
+  "Earlier strikes" then took 7 s.
+
+I didn't listen to the sound, or try another browser, a real phone or a screen reader.
