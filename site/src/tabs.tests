@@ -1,6 +1,9 @@
 // Several tabs share one kept day, and none may replace it unless the player gave up that very day.
-import test_tabs { BrowserTab, css, open_blank_tab, open_tab }
-import ./helpers { daring_link, daring_save, follow }
+import random
+import test_tabs { BrowserTab, css, open_blank_tab, open_tab, wait }
+import ./helpers { daring_link, daring_save, follow, open_saved_game }
+import ./rules/day { dawn }
+import ./words/phrases { clock_time }
 
 with test_tabs
 
@@ -81,4 +84,62 @@ test "a yes gives up a day that another tab has kept no more of than this one ha
   first.click("Start again")
   expect not first.is_visible(spared)
   expect save_in(first) == `{"version":1,"seed":987656102,"moves":[]}`
+}
+
+// Lying still is the only move below, so a day is known by its bells and dares, and its progress by
+// the clock.
+data Sight { day: List<Text>, hours: Int }
+
+fn sight_of(tab: BrowserTab) -> Sight {
+  clock = tab.texts(css(".clock"))[0]
+  hours = List.filled_by(24, i => clock_time(dawn + 60 * i)).find(clock)
+  Sight {
+    day: tab.texts(css(".bells .note, .challenge")),
+    hours: hours else panic("it's too late"),
+  }
+}
+
+type Deed = lie_still | try_again | new_day | paste_link | reload
+
+fn carry_out(tab: BrowserTab, deed: Deed, seed: Int) {
+  match deed {
+    :lie_still => tab.click("Lie still for an hour")
+    :try_again => tab.click("Try this day again")
+    :new_day => tab.click("New day")
+    :paste_link => tab.visit("/#day=1.{seed}.end")
+    :reload => tab.reload()
+  }
+
+  if deed is :try_again | :new_day | :paste_link { tab.click("Start again") }
+}
+
+test "however two tabs take turns, a kept day is lost only to one that has shown it" (seed: Int) {
+  set_time_limit(240s)
+  var rng = random.new(seed)
+
+  // The witness saves nothing, so it always shows the kept day.
+  witness = open_saved_game(daring_save)
+  tabs = [open_tab("/"), open_tab("/")]
+  var shown: List<List<Sight>> = [[], []]
+  for turn in 0..20 {
+    for i, tab in tabs { shown[i].push(sight_of(tab)) }
+    (player, deed, is_full) = (rng.below(2), Deed.all[rng.below(Deed.all.size)], rng.chance(0.4))
+    tab = tabs[player]
+    (save, before, own) = (save_in(tab), sight_of(witness), sight_of(tab))
+    tab.set_storage_full(is_full)
+    carry_out(tab, deed, turn)
+
+    after = sight_of(witness)
+    if after.day != before.day or after.hours < before.hours {
+      expect shown[player].any(one => one.day == before.day and one.hours >= before.hours)
+    }
+
+    // A yes either begins its day, or says that it has spared another and shows that.
+    if tab.is_visible(spared) {
+      expect save_in(tab) == save and sight_of(tab) == before and own != before
+      wait(10s)
+    } else if deed is :new_day | :paste_link {
+      expect sight_of(tab).day != own.day and (is_full or sight_of(tab) == after)
+    }
+  }
 }
