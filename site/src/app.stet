@@ -28,8 +28,8 @@ const config = site.Config { base: "./" }
 with Speaker = WebAudio {}
 
 // A day is forgotten only once the player has agreed, and only these may write to storage.
-claim before game.forget_day() { dialog.confirm returned true }
-claim before game.forget_day_for(_) { dialog.confirm returned true }
+claim before game.forget_day(_) { dialog.confirm returned true }
+claim before game.forget_day_for(_, _) { dialog.confirm returned true }
 claim before game.forget_moves() { dialog.confirm returned true }
 
 claim never uses Storage.set except [

@@ -36,6 +36,13 @@ fn new_game(seed: Int, last: Dares?) -> SavedGame {
 
 fn SavedGame.dawn(self) -> Dawn { Dawn { version: @version, seed: @seed, dares: @dares } }
 
+// Whether `later` is this game, or this game played on.
+fn SavedGame.leads_to(self, later: SavedGame) -> Bool {
+  @dawn() == later.dawn()
+    and @moves.size <= later.moves.size
+    and @moves == later.moves[..@moves.size]
+}
+
 fn game_at(dawn: Dawn) -> SavedGame {
   SavedGame { version: dawn.version, seed: dawn.seed, dares: dawn.dares }
 }
@@ -80,14 +87,55 @@ pub proof fn link_holds_same_day(save: SavedGame) {
 // with.
 const stand_in = SavedGame { seed: 0 }
 
-live saved =
-  storage.slot(save_key, stand_in, from_text: read_save, on.outside_change: playback.skip())
+// A slot that fails to save stops following other tabs, and can't be told to drop what it holds. So
+// `saved` is only read, and always has what the browser keeps, while `writer` does the saving.
+live saved = storage.slot(
+  save_key,
+  stand_in,
+  from_text: read_save,
+  on.outside_change: if @unsaved is none { playback.skip() },
+)
 
-// A new day that there was no room to save over the unreadable text is played all the same.
-pub live is_unreadable = @saved.is_unreadable and not @saved.has_failed
+live writer = storage.slot(save_key, stand_in, from_text: read_save)
+
+// A game that there was no room for, which this tab plays all the same. `last_kept` is what the
+// browser kept when the tab stopped showing that.
+data Unsaved { game: SavedGame, last_kept: Text? }
+
+var unsaved: Unsaved? = none
+
+live playing = @unsaved?.game else @saved.value
+
+pub live is_unreadable = @unsaved is none and @saved.is_unreadable
 
 // While this is false, `today` is a stand-in that mustn't be shown or played.
-pub live has_day = @saved.found is not none and not @is_unreadable
+pub live has_day = @unsaved is not none or (@saved.found is not none and not @is_unreadable)
+
+fn kept_text() -> Text? { Storage.get(:local, save_key) }
+
+fn keep(game: SavedGame) {
+  last_kept = kept_text()
+  @writer.set(game)
+  @saved.read_again()
+  @unsaved = if @writer.has_failed { Unsaved { game, last_kept } } else { none }
+}
+
+// An unsaved game stays so if another tab has saved in the meantime.
+fn keep_moves(moves: List<Move>) {
+  game = SavedGame { ..@playing, moves }
+  if @unsaved is some(apart) and kept_text() != apart.last_kept {
+    @unsaved = Unsaved { ..apart, game }
+  } else {
+    keep(game)
+  }
+}
+
+// Whether the browser keeps nothing but what this tab has shown.
+fn has_shown_kept_day() -> Bool {
+  apart = @unsaved else return true
+  text = kept_text() else return true
+  text == apart.last_kept or (read_save(text) is some(other) and other.leads_to(apart.game))
+}
 
 // The router won't do for this. It drops a lone `#`, and it tells of a pasted link so early that a
 // question about that would be declined at once, as it is by Back.
@@ -103,7 +151,7 @@ task follow_address {
   }
 }
 
-pub fn link_to_today() -> Text { current_address().plain + @saved.value.dawn().link() }
+pub fn link_to_today() -> Text { current_address().plain + @playing.dawn().link() }
 
 live linked_game = read_link(@address.added).map(game_at)
 
@@ -111,7 +159,7 @@ live linked_game = read_link(@address.added).map(game_at)
 task keep_first_game {
   run while not @has_day and not @is_unreadable
 
-  @saved.set(@linked_game else new_game(new_seed(), none))
+  keep(@linked_game else new_game(new_seed(), none))
 }
 
 // The slot doesn't count an unreadable save as an outside change.
@@ -121,8 +169,8 @@ task stop_playback {
   playback.skip()
 }
 
-pub live today = play_all(cast_bells(@saved.value.seed), @saved.value.moves)
-pub live dares = @saved.value.dares
+pub live today = play_all(cast_bells(@playing.seed), @playing.moves)
+pub live dares = @playing.dares
 pub live clues = Clues(@today)
 
 // These differ from the day's own while a strike is being played out, so they're only for
@@ -148,7 +196,7 @@ pub fn play(move: Move) {
     return
   }
 
-  @saved.change(it => it.moves.push(move))
+  keep_moves(@playing.moves + [move])
   if move is :strike(_, _) and @today.strikes.last() is some(strike) { playback.show([strike]) }
 }
 
@@ -162,22 +210,21 @@ fn explain_refusal(to: Stop) {
 }
 
 fn agrees_to_forget(question: Str, detail: Str) -> Bool {
-  kept = Storage.get(:local, save_key)
-  if not await dialog.confirm(question, detail: detail, accept: "Start again") { return false }
+  await dialog.confirm(question, detail: detail, accept: "Start again")
+}
 
-  // The player hasn't agreed to forget anything that was saved since they were asked.
-  if Storage.get(:local, save_key) == kept { return true }
+fn spare_kept_day() {
   @saved.read_again()
   toasts.show("Another tab has just changed your kept day, so it hasn't been forgotten.")
-  false
 }
 
 pub action start_new_day() {
   skip if running
 
   @saved.read_again()
+  asked_about = kept_text()
   (question, detail) = warning()
-  if await agrees_to_forget(question, detail) { forget_day() }
+  if await agrees_to_forget(question, detail) { forget_day(asked_about) }
 }
 
 fn warning() -> (Text, Text) {
@@ -189,12 +236,23 @@ fn warning() -> (Text, Text) {
   (question, "You'll wake in the ditch with a different chord, and today will be forgotten.")
 }
 
-pub fn forget_day() {
+pub fn forget_day(asked_about: Text?) {
   var seed = new_seed()
   while cast_bells(seed).memory == @today.tuning.memory { seed = new_seed() }
 
+  forget_day_for(new_game(seed, @dares), asked_about)
+}
+
+// The player hasn't agreed to forget anything that was saved since they were asked, or that this
+// tab never showed.
+pub fn forget_day_for(game: SavedGame, asked_about: Text?) {
   playback.skip()
-  @saved.set(new_game(seed, @dares))
+  if kept_text() == asked_about and has_shown_kept_day() {
+    keep(game)
+  } else {
+    @unsaved = none
+    spare_kept_day()
+  }
 }
 
 pub action try_again() {
@@ -202,9 +260,11 @@ pub action try_again() {
 
   @saved.read_again()
   if not @has_day { return }
+  asked_about = kept_text()
   same = if @dares is none { "bells" } else { "bells and dares" }
   detail = "You'll wake in the ditch with the same {same}, and your moves will be forgotten."
   if not await agrees_to_forget("Go back to dawn?", detail) { return }
+  if kept_text() != asked_about { return spare_kept_day() }
   forget_moves()
   Window.scroll("html", 0, 0)
   Window.focus("here")
@@ -212,7 +272,7 @@ pub action try_again() {
 
 pub fn forget_moves() {
   playback.skip()
-  @saved.change(it => it.moves.clear())
+  keep_moves([])
 }
 
 // On a first visit there's nothing to ask, as `keep_first_game` has already kept the link's day.
@@ -221,7 +281,9 @@ task follow_link {
   restart on @address
 
   if @linked_game is some(linked) {
-    if @saved.found != linked and await agrees_to_link() { forget_day_for(linked) }
+    asked_about = kept_text()
+    is_playing_it = @has_day and @playing == linked
+    if not is_playing_it and await agrees_to_link() { forget_day_for(linked, asked_about) }
   } else {
     toasts.show("That link doesn't hold a day.")
   }
@@ -237,9 +299,4 @@ fn agrees_to_link() -> Bool {
   detail =
     "You'll wake in the ditch at dawn of the link's day, which will replace the one you have."
   await agrees_to_forget(question, detail)
-}
-
-pub fn forget_day_for(linked: SavedGame) {
-  playback.skip()
-  @saved.set(linked)
 }

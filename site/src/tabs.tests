@@ -113,9 +113,9 @@ fn carry_out(tab: BrowserTab, deed: Deed, seed: Int) {
   if deed is :try_again | :new_day | :paste_link { tab.click("Start again") }
 }
 
-test "however two tabs take turns, a kept day is lost only to one that has shown it" (seed: Int) {
+test "however two tabs take turns, a kept day is lost only to one that has shown it" {
   set_time_limit(240s)
-  var rng = random.new(seed)
+  var rng = random.new(each(-1..7))
 
   // The witness saves nothing, so it always shows the kept day.
   witness = open_saved_game(daring_save)
