@@ -52,13 +52,23 @@ class Browser:
             raise RuntimeError(f"{method} failed: {reply}")
         return reply["result"]
 
+    def open_blank_tab(self, **options):
+        """Returns the ids of a new tab's target, and of its session."""
+        target = self.call("Target.createTarget", url="about:blank", **options)["targetId"]
+        return target, self.call("Target.attachToTarget", targetId=target, flatten=True)["sessionId"]
+
+    def run(self, tab, expression):
+        reply = self.call(
+            "Runtime.evaluate", tab, expression=expression, awaitPromise=True, returnByValue=True
+        )
+        return reply["result"].get("value")
+
     def evaluate(self, save, script, expression, address=None):
         """Opens a saved game, running a script before it loads, and awaits an expression there.
 
         If the save is None, it's a first visit.
         """
-        target = self.call("Target.createTarget", url="about:blank")["targetId"]
-        tab = self.call("Target.attachToTarget", targetId=target, flatten=True)["sessionId"]
+        target, tab = self.open_blank_tab()
         setup = "localStorage.clear();"
         if save is not None:
             setup += f"localStorage.clapper = {json.dumps(json.dumps(save))};"
@@ -67,11 +77,9 @@ class Browser:
         self.call("Page.navigate", tab, url=address or self.address)
         while (tab, "Page.frameNavigated") not in self.events:
             self.receive()
-        reply = self.call(
-            "Runtime.evaluate", tab, expression=expression, awaitPromise=True, returnByValue=True
-        )
+        value = self.run(tab, expression)
         self.call("Target.closeTarget", targetId=target)
-        return reply["result"]["value"]
+        return value
 
     def record(self, save, clicks, seconds):
         """Opens a saved game, and returns the left and right channels as buttons are clicked."""

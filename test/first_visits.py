@@ -1,0 +1,82 @@
+#!/usr/bin/env python3
+"""Opens tabs of the built page together, in a browser with no save, and looks for a lost link.
+
+Only real tabs show this, since each hears of another's save a little late.
+"""
+import json
+import os
+import signal
+import sys
+import time
+import unittest
+
+sys.dont_write_bytecode = True
+
+from ear.browser import open_site
+
+PLAIN = ""
+USUAL = "#day=2.1.wren_wolf.bram_fire.osk_flood.horn.bram_dinner.marta_funeral.end"
+OTHER = "#day=1.987656102.end"
+SEEDS = {USUAL: 1, OTHER: 987656102}
+
+HAS_DAY = "document.querySelector('#here') !== null"
+IS_ASKING = "document.querySelector('dialog')?.textContent.includes('Give up on this day?') ?? false"
+AGREE = """[...document.querySelectorAll("dialog button")]
+  .find((one) => one.textContent === "Start again").click()"""
+
+
+def becomes_true(condition):
+    end = time.monotonic() + 20
+    while not condition():
+        if time.monotonic() > end:
+            return False
+        time.sleep(0.05)
+    return True
+
+
+class FirstVisits(unittest.TestCase):
+    def open_together(self, fragments, gap):
+        """Each link's day has to be kept or asked about, and a yes has to keep it."""
+        profile = site.call("Target.createBrowserContext")
+        try:
+            tabs = [site.open_blank_tab(**profile)[1] for _ in fragments]
+            for tab, fragment in zip(tabs, fragments):
+                site.run(tab, f"setTimeout(() => location = {json.dumps(site.address + fragment)})")
+                time.sleep(gap)
+            self.expect_no_lost_link(dict(zip(tabs, fragments)))
+        finally:
+            site.call("Target.disposeBrowserContext", **profile)
+
+    def expect_no_lost_link(self, tabs):
+        def kept_seeds():
+            return {site.run(tab, "JSON.parse(localStorage.clapper).seed") for tab in tabs}
+
+        # Once every tab has a day and they agree on the save, none has anything left to write.
+        self.assertTrue(becomes_true(lambda: all(site.run(tab, HAS_DAY) for tab in tabs)))
+        self.assertTrue(becomes_true(lambda: len(kept_seeds()) == 1))
+        links = {tab: SEEDS[fragment] for tab, fragment in tabs.items() if fragment in SEEDS}
+        unkept = [tab for tab, seed in links.items() if kept_seeds() != {seed}]
+        for tab in unkept:
+            self.assertTrue(becomes_true(lambda: site.run(tab, IS_ASKING)), "a link was lost")
+        if unkept:
+            site.run(unkept[0], AGREE)
+            self.assertTrue(becomes_true(lambda: kept_seeds() == {links[unkept[0]]}))
+
+    def test_a_link_beside_the_plain_address(self):
+        for fragments in [(PLAIN, USUAL), (USUAL, PLAIN)]:
+            for gap in [0, 0.05, 0.1]:
+                with self.subTest(fragments=fragments, gap=gap):
+                    self.open_together(fragments, gap)
+
+    def test_two_links(self):
+        for _ in range(3):
+            with self.subTest():
+                self.open_together((USUAL, OTHER), 0)
+
+
+if __name__ == "__main__":
+    # If Chromium hangs, stop as Ctrl-C would.
+    signal.signal(signal.SIGALRM, signal.default_int_handler)
+    signal.alarm(400)
+    with open_site(os.environ["SITE"]) as site:
+        unittest.main()
