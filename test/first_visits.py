@@ -3,6 +3,7 @@
 
 Only real tabs show this, since each hears of another's save a little late.
 """
+import itertools
 import json
 import os
 import signal
@@ -23,6 +24,35 @@ HAS_DAY = "document.querySelector('#here') !== null"
 IS_ASKING = "document.querySelector('dialog')?.textContent.includes('Give up on this day?') ?? false"
 AGREE = """[...document.querySelectorAll("dialog button")]
   .find((one) => one.textContent === "Start again").click()"""
+
+# Another tab's save comes between two tasks. This stores one as soon as it can after the page has
+# next called a method, and returns what's kept once the page has had time to write over it.
+RIVAL = """
+const pause = (ms) => new Promise((resume) => setTimeout(resume, ms));
+
+window.saveAfter = (owner, method, save) => new Promise((resolve) => {
+  const original = owner[method];
+  owner[method] = function (...args) {
+    owner[method] = original;
+    setTimeout(async () => {
+      const isFirst = localStorage.clapper === before;
+      localStorage.clapper = save;
+      await pause(1000);
+      resolve({ isFirst, kept: localStorage.clapper });
+    });
+    return original.apply(this, args);
+  };
+  const before = localStorage.clapper;
+});
+
+window.press = async (label) => {
+  const isIt = (one) => (one.ariaLabel ?? one.textContent) === label;
+  while (![...document.querySelectorAll("button")].some(isIt)) await pause(20);
+  [...document.querySelectorAll("button")].find(isIt).click();
+};
+"""
+READING, DRAWING = "Storage.prototype, 'getItem'", "Crypto.prototype, 'getRandomValues'"
+SAVES = ['{"seed":7,"moves":[{"walk":"inn"}]}', "not a game"]
 
 
 def becomes_true(condition):
@@ -72,6 +102,24 @@ class FirstVisits(unittest.TestCase):
         for _ in range(3):
             with self.subTest():
                 self.open_together((USUAL, OTHER), 0)
+
+    def test_a_first_visit_gives_way_to_any_save_that_comes_while_it_loads(self):
+        moments = [(PLAIN, READING), (PLAIN, DRAWING), (USUAL, READING), (USUAL[:-1], DRAWING)]
+        for (fragment, moment), save in itertools.product(moments, SAVES):
+            with self.subTest(fragment=fragment, moment=moment, save=save):
+                script = RIVAL + f"window.outcome = saveAfter({moment}, {json.dumps(save)});"
+                outcome = site.evaluate(None, script, "outcome", site.address + fragment)
+                self.assertEqual(outcome, {"isFirst": True, "kept": save})
+
+    def test_a_new_day_gives_way_to_any_save_that_comes_while_it_is_drawn(self):
+        for save in SAVES:
+            with self.subTest(save):
+                steps = f"""press("New day").then(() => {{
+                  press("Start again");
+                  return saveAfter({DRAWING}, {json.dumps(save)});
+                }})"""
+                outcome = site.evaluate({"seed": 1}, RIVAL, steps)
+                self.assertEqual(outcome, {"isFirst": True, "kept": save})
 
 
 if __name__ == "__main__":

@@ -1,6 +1,6 @@
 // Several tabs share one kept day, and none may replace it unless the player gave up that very day.
 import random
-import test_tabs { BrowserTab, css, open_blank_tab, open_tab, wait }
+import test_tabs { BrowserTab, becomes_true, css, open_blank_tab, open_tab, wait }
 import ./helpers { daring_link, daring_save, follow, open_saved_game }
 import ./rules/day { dawn }
 import ./words/phrases { clock_time }
@@ -84,6 +84,37 @@ test "a yes gives up a day that another tab has kept no more of than this one ha
   first.click("Start again")
   expect not first.is_visible(spared)
   expect save_in(first) == `{"version":1,"seed":987656102,"moves":[]}`
+}
+
+// A tab that loads at the same moment may not have heard of the link's day when it saves its own.
+test "a link's day that's saved over as it opens is asked about, whatever replaced it" {
+  set_time_limit(120s)
+  rival = each(
+    daring_save.replace(`"seed":1`, `"seed":2`),
+    daring_save.replace("marta_funeral", "marta_wedding"),
+    `{"version":1,"seed":987656102,"moves":[]}`,
+  )
+  tab = open_tab("/{daring_link}")
+  wait(each(0s, 900ms))
+  tab.store(:local, "clapper", rival, is_heard: each(true, false))
+  expect becomes_true(2s, () => tab.is_visible("Give up on this day?")) and save_in(tab) == rival
+
+  (answer, save) = each(("Start again", daring_save), ("Cancel", rival))
+  follow(tab, [answer])
+  expect save_in(tab) == save and tab.count(css("dialog")) == 0 and tab.address() == "/"
+}
+
+test "a link's day isn't asked about again once it's been played on, or given up" {
+  (first, second) = (open_tab("/{daring_link}"), open_tab("/"))
+  (tab, delay, buttons) = each(
+    (second, 0s, ["Hop to the Inn", "Hop to the Forge"]),
+    (first, 0s, ["New day", "Start again"]),
+    (second, 2s, ["New day", "Start again"]),
+  )
+  wait(delay)
+  for button in buttons { tab.click(button) }
+  wait(2s)
+  expect first.count(css("dialog")) == 0 and first.address() == "/"
 }
 
 // Lying still is the only move below, so a day is known by its bells and dares, and its progress by
