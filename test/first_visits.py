@@ -73,6 +73,8 @@ class FirstVisits(unittest.TestCase):
             for tab, fragment in zip(tabs, fragments):
                 site.run(tab, f"setTimeout(() => location = {json.dumps(site.address + fragment)})")
                 time.sleep(gap)
+            for tab in tabs:
+                site.wait_for_page(tab)
             self.expect_no_lost_link(dict(zip(tabs, fragments)))
         finally:
             site.call("Target.disposeBrowserContext", **profile)
@@ -120,6 +122,17 @@ class FirstVisits(unittest.TestCase):
                 }})"""
                 outcome = site.evaluate({"seed": 1}, RIVAL, steps)
                 self.assertEqual(outcome, {"isFirst": True, "kept": save})
+
+    def test_a_hop_while_a_new_day_is_drawn_is_not_taken_for_another_tabs(self):
+        steps = """(async () => {
+          await press("New day");
+          await pause(600);
+          setTimeout(() => press("Hop to the Inn"));
+          await press("Start again");
+          await pause(1000);
+          return [JSON.parse(localStorage.clapper).version, document.querySelector(".toast")];
+        })()"""
+        self.assertEqual(site.evaluate({"seed": 1}, RIVAL, steps), [2, None])
 
 
 if __name__ == "__main__":

@@ -113,6 +113,13 @@ pub live has_day = @unsaved is not none or (@saved.found is not none and not @is
 
 fn kept_text() -> Text? { Storage.get(:local, save_key) }
 
+// The browser tells of other tabs' saves only between tasks, so until this returns, `kept_text` is
+// as old as the work that came before it.
+fn hear_other_tabs() {
+  await sleep(0s)
+  @saved.read_again()
+}
+
 fn keep(game: SavedGame) {
   last_kept = kept_text()
   @writer.set(game)
@@ -159,7 +166,24 @@ live linked_game = read_link(@address.added).map(game_at)
 task keep_first_game {
   run while not @has_day and not @is_unreadable
 
-  keep(@linked_game else new_game(new_seed(), none))
+  (link, linked) = (@address, @linked_game)
+  game = linked else new_game(new_seed(), none)
+  await hear_other_tabs()
+  if kept_text() is not none { return }
+  keep(game)
+  if linked is not none { guard_link(link, game.dawn()) }
+}
+
+// Two tabs can each find nothing kept and save in the same instant, and the later one wins. If that
+// loses a link's day, the link goes back in the address, to be asked about.
+action guard_link(link: Address, dawn: Dawn) {
+  restart if running
+
+  await race(() => await sleep(1s), () => { await until @playing.dawn() != dawn })
+  @saved.read_again()
+  if not @has_day or @playing.dawn() == dawn or is_link(@address.added) { return }
+  window.history.replace_state(window.history.state, "", link.plain + link.added)
+  @address = link
 }
 
 // The slot doesn't count an unreadable save as an outside change.
@@ -191,6 +215,9 @@ pub fn play(move: Move) {
   // A tab that was frozen may have missed another's save.
   @saved.read_again()
   if not @has_day { return }
+
+  // A move that's made while a new day is drawn would be taken for another tab's.
+  if start_new_day.running { return }
   if not @today.allows(move) {
     if move is :walk(to) { explain_refusal(to) }
     return
@@ -224,7 +251,7 @@ pub action start_new_day() {
   @saved.read_again()
   asked_about = kept_text()
   (question, detail) = warning()
-  if await agrees_to_forget(question, detail) { forget_day(asked_about) }
+  if await agrees_to_forget(question, detail) { await forget_day(asked_about) }
 }
 
 fn warning() -> (Text, Text) {
@@ -240,13 +267,16 @@ pub fn forget_day(asked_about: Text?) {
   var seed = new_seed()
   while cast_bells(seed).memory == @today.tuning.memory { seed = new_seed() }
 
-  forget_day_for(new_game(seed, @dares), asked_about)
+  game = new_game(seed, @dares)
+  await hear_other_tabs()
+  forget_day_for(game, asked_about)
 }
 
 // The player hasn't agreed to forget anything that was saved since they were asked, or that this
 // tab never showed.
 pub fn forget_day_for(game: SavedGame, asked_about: Text?) {
   playback.skip()
+  guard_link.stop()
   if kept_text() == asked_about and has_shown_kept_day() {
     keep(game)
   } else {

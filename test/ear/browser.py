@@ -55,7 +55,13 @@ class Browser:
     def open_blank_tab(self, **options):
         """Returns the ids of a new tab's target, and of its session."""
         target = self.call("Target.createTarget", url="about:blank", **options)["targetId"]
-        return target, self.call("Target.attachToTarget", targetId=target, flatten=True)["sessionId"]
+        tab = self.call("Target.attachToTarget", targetId=target, flatten=True)["sessionId"]
+        self.call("Page.enable", tab)
+        return target, tab
+
+    def wait_for_page(self, tab):
+        while (tab, "Page.frameNavigated") not in self.events:
+            self.receive()
 
     def run(self, tab, expression):
         reply = self.call(
@@ -72,11 +78,9 @@ class Browser:
         setup = "localStorage.clear();"
         if save is not None:
             setup += f"localStorage.clapper = {json.dumps(json.dumps(save))};"
-        self.call("Page.enable", tab)
         self.call("Page.addScriptToEvaluateOnNewDocument", tab, source=setup + script)
         self.call("Page.navigate", tab, url=address or self.address)
-        while (tab, "Page.frameNavigated") not in self.events:
-            self.receive()
+        self.wait_for_page(tab)
         value = self.run(tab, expression)
         self.call("Target.closeTarget", targetId=target)
         return value
