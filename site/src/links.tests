@@ -1,4 +1,4 @@
-import test_tabs { BrowserTab, css, open_blank_tab, open_tab }
+import test_tabs { BrowserTab, css, open_blank_tab, open_tab, wait }
 import ./audio/speaker { Speaker }
 import ./helpers {
   SilentSpeaker, daring_link, daring_save, expect_dares_first, follow, open_saved_game,
@@ -187,6 +187,23 @@ test "a link that holds no day leaves what the browser keeps" with test_tabs {
   tab = open_tab("/{daring_link.replace("=2.", "=3.")}")
   expect tab.is_visible(no_day) and tab.count(css("dialog")) == 0
   expect tab.texts(css("h2, .clock")) == before and tab.stored(:local, "clapper") == save
+}
+
+const cut_link: Text = "/{daring_link[..daring_link.size - 1]}"
+
+test "a cut link still says so a minute later, until a hop or until that's closed" with test_tabs {
+  set_time_limit(120s)
+  tab = open_blank_tab()
+  if each(false, true) { tab.store(:local, "clapper", daring_save) }
+  if each(false, true) { tab.hide() }
+  tab.visit(cut_link)
+  wait(1m)
+  tab.show()
+  expect tab.is_visible(no_day)
+  tab.click(each("Hop to the Inn", "Dismiss"))
+  expect not tab.is_visible(no_day)
+  tab.reload()
+  expect not tab.is_visible(no_day)
 }
 
 test "an address that isn't a link is left alone" with test_tabs {
