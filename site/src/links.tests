@@ -206,6 +206,53 @@ test "a cut link still says so a minute later, until a hop or until that's close
   expect not tab.is_visible(no_day)
 }
 
+test "however late a link's tab is looked at, it has its day, asks, or says that there's none"
+    with test_tabs {
+  set_time_limit(120s)
+  link = each(daring_link, "#", "#day=1.7", daring_link.replace("horn", "drum"))
+  save: Text? = each(none, some(daring_save), some(Text(at_the_inn)), some(Text("not a game")))
+  tab = open_blank_tab()
+  tab.store(:local, "clapper", save)
+
+  // It may be pasted into a page that's open.
+  if save is not none and each(false, true) { tab.visit("/") }
+  tab.hide()
+  tab.visit("/{link}")
+  wait(1h)
+  tab.show()
+  expect tab.is_visible(no_day) == (link != daring_link)
+  if link == daring_link and save is some(text) and text != daring_save { tab.click("Start again") }
+  if link == daring_link { expect_usual_dawn(tab) }
+}
+
+test "only a move or another day in its own tab takes that message away"
+    with test_tabs, Speaker = SilentSpeaker {} {
+  set_time_limit(120s)
+  (steps, stays) = each(
+    ("One stroke on the horseshoe", false),
+    ("Lie still for an hour", false),
+    ("New day, Start again", false),
+    ("/#day=1.7.end, Start again", false),
+    ("/{daring_link}", false),
+    ("New day, Cancel", true),
+    ("/#day=1.7.end, Cancel", true),
+    ("/#day=1.7", true),
+    ("Try this day again, Start again", true),
+    ("Mute, Remember it, How to play, Back to the valley", true),
+    (List.filled(4, "Copy a link to this day").join(", "), true),
+  )
+  other = open_saved_game(daring_save)
+  tab = open_tab(cut_link)
+  is_own = each(true, false)
+  for step in steps.split_text(", ") {
+    used = if is_own { tab } else { other }
+    if step.starts_with("/") { used.visit(step) } else { used.click(step) }
+  }
+
+  wait(1m)
+  expect tab.count(css(".toast"), showing: no_day) == if stays or not is_own { 1 } else { 0 }
+}
+
 test "an address that isn't a link is left alone" with test_tabs {
   address = each("/", "/#here", "/?day=1")
   tab = open_tab(address)
