@@ -223,6 +223,7 @@ pub fn play(move: Move) {
     return
   }
 
+  tell_of_bad_link.stop()
   keep_moves(@playing.moves + [move])
   if move is :strike(_, _) and @today.strikes.last() is some(strike) { playback.show([strike]) }
 }
@@ -278,6 +279,7 @@ pub fn forget_day_for(game: SavedGame, asked_about: Text?) {
   playback.skip()
   guard_link.stop()
   if kept_text() == asked_about and has_shown_kept_day() {
+    tell_of_bad_link.stop()
     keep(game)
   } else {
     @unsaved = none
@@ -312,16 +314,27 @@ task follow_link {
 
   if @linked_game is some(linked) {
     asked_about = kept_text()
-    is_playing_it = @has_day and @playing == linked
-    if not is_playing_it and await agrees_to_link() { forget_day_for(linked, asked_about) }
+    if @has_day and @playing == linked {
+      tell_of_bad_link.stop()
+    } else if await agrees_to_link() {
+      forget_day_for(linked, asked_about)
+    }
   } else {
-    toasts.show("That link doesn't hold a day.")
+    tell_of_bad_link()
   }
 
   // A link is followed once, and not at each reload. But another may have just been pasted over it.
   if current_address() != @address { return }
   window.history.replace_state(window.history.state, "", @address.plain)
   @address.added = ""
+}
+
+// Nobody may be looking at this tab yet, so the message stays until it's closed or this is stopped.
+// Only a toast with a button goes with its caller.
+action tell_of_bad_link() {
+  restart if running
+
+  _ = await toasts.show_with_button("That link doesn't hold a day.", "OK", duration: 0s)
 }
 
 fn agrees_to_link() -> Bool {

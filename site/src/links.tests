@@ -200,7 +200,7 @@ test "a cut link still says so a minute later, until a hop or until that's close
   wait(1m)
   tab.show()
   expect tab.is_visible(no_day)
-  tab.click(each("Hop to the Inn", "Dismiss"))
+  tab.click(each("Hop to the Inn", "Dismiss", "OK"))
   expect not tab.is_visible(no_day)
   tab.reload()
   expect not tab.is_visible(no_day)
