@@ -1,8 +1,8 @@
 import json
-import test_tabs { BrowserTab, css, open_tab }
+import test_tabs { BrowserTab, css, open_blank_tab, open_tab }
 import ../audio/speaker { Speaker }
 import ../helpers {
-  SilentSpeaker, daring_save, expect_dares_first, follow, open_known_game, open_phone,
+  SilentSpeaker, daring_link, daring_save, expect_dares_first, follow, open_known_game, open_phone,
   open_saved_game,
 }
 import ../rules/casting { cast_bells }
@@ -232,4 +232,30 @@ test "a laptop has the dares after the roads at dawn, and they follow a change o
   expect tab.bounding_box(css(".dares")).y > tab.bounding_box(css(".roads")).y
   tab.resize(390, 800)
   expect_dares_first(tab)
+}
+
+// The opening words, the dares and the churn's buttons are wholly on the screen, and in the part of
+// the panel that shows.
+fn expect_dawn_in_view(tab: BrowserTab, height: Int) {
+  panel = tab.bounding_box(css(".panel"))
+  boxes = tab.bounding_boxes(css(".prologue, .dare, .strokes [aria-label$='milk churn']"))
+  expect boxes.size == 1 + 3 + 5 and not tab.overflows_horizontally(css("html, .panel"))
+  for box in boxes {
+    expect box.y >= max(0.0, panel.y)
+    expect box.y + box.height <= min(F64(height), panel.y + panel.height)
+    expect tab.bounding_boxes(css(".board, .toast")).all(other => not other.overlaps(box))
+  }
+}
+
+test "a laptop shows a link's dares, the opening words and the churn without scrolling" {
+  set_time_limit(120s)
+  (width, height) = each((1024, 700), (1280, 720), (1440, 790), (1920, 950))
+  tab = open_blank_tab()
+  tab.resize(width, height)
+  tab.visit("/{daring_link}")
+  expect_dawn_in_view(tab, height)
+  for button in ["Try this day again", "New day"] {
+    follow(tab, ["One stroke on the milk churn", "Lie still for an hour", button, "Start again"])
+    expect_dawn_in_view(tab, height)
+  }
 }
