@@ -1,3 +1,4 @@
+import ../words/challenges { challenge }
 import ./casting { cast_bells }
 import ./dares { usual_dares }
 import ./day { Move }
@@ -18,6 +19,15 @@ fn after_first_strikes() -> List<Model> {
   }
 
   models.filter(model => model.story.size == 1)
+}
+
+// The longest muddle and rumor that can be drawn, with the longest secret that makes sense of them.
+pub fn wordiest_dares() -> Dares {
+  deck = Deck()
+  muddle = deck.muddles.max_by(one => challenge(:muddle(one)).size) else panic("no muddles")
+  rumor = deck.rumors.max_by(one => challenge(:rumor(one)).size) else panic("no rumors")
+  choices = deck.secrets.map(secret => Dares { muddle, rumor, secret }).filter(one => one.make_sense())
+  choices.max_by(one => challenge(:secret(one.secret)).size) else panic("no secrets")
 }
 
 test "a thousand new days have varied dares, which can each be won" {

@@ -1,12 +1,13 @@
 import json
-import test_tabs { BrowserTab, css, open_blank_tab, open_tab }
+import test_tabs { BrowserTab, css, open_blank_tab, open_tab, wait }
 import ../audio/speaker { Speaker }
 import ../helpers {
   SilentSpeaker, daring_link, daring_save, expect_dares_first, follow, open_known_game, open_phone,
   open_saved_game,
 }
+import ../links { Dawn }
 import ../rules/casting { cast_bells }
-import ../rules/drawing { Deck }
+import ../rules/drawing { Deck, wordiest_dares }
 import ../rules/model { wander }
 
 with test_tabs, Speaker = SilentSpeaker {}
@@ -258,4 +259,46 @@ test "a laptop shows a link's dares, the opening words and the churn without scr
     follow(tab, ["One stroke on the milk churn", "Lie still for an hour", button, "Start again"])
     expect_dawn_in_view(tab, height)
   }
+}
+
+const wordiest = wordiest_dares()
+
+fn wordy_link(seed: Int) -> Text { "/{Dawn { version: 2, seed, dares: wordiest }.link()}" }
+
+// The panel is narrowest at 1024, and goes into two columns at twice as wide as high.
+test "a large window of any shape shows the longest dares, clear of a cut link's message" {
+  set_time_limit(120s)
+  tab = open_blank_tab()
+  tab.add_touch_screen()
+  tab.visit(wordy_link(1))
+  tab.visit("/#day=")
+  for width in [1024, 1100, 1280, 1399, 1400, 1920, 3840] {
+    for height in [700, 701, 800, 961, 2160] {
+      tab.resize(width, height)
+      expect_dawn_in_view(tab, height)
+    }
+  }
+}
+
+type Progress = at_dawn | under_way | home
+
+test "however a laptop's day begins, and wherever it was scrolled to, its dares are in view" {
+  set_time_limit(120s)
+  tab = open_blank_tab()
+  tab.resize(1024, 700)
+  tab.visit(wordy_link(1))
+  match each(Progress.at_dawn, :under_way, :home) {
+    :at_dawn => {}
+    :under_way =>
+      follow(tab, List.filled(3, "Three strokes on the milk churn") + ["Earlier strikes"])
+    :home => go_straight_home(tab)
+  }
+
+  // This scrolls to the foot of the panel, and leaves the focus there.
+  tab.click("Copy a link to this day")
+  wait(10s)
+  start = each("Try this day again", "New day", wordy_link(2))
+  if start.starts_with("/") { tab.visit(start) } else { tab.click(start) }
+  tab.click("Start again")
+  expect_dawn_in_view(tab, 700)
 }
