@@ -44,6 +44,11 @@ h1 { margin: 0 auto 0 4px; color: var(--gold); font-size: 1.4rem; font-style: it
 .columns-if-wide { display: grid; grid-template-columns: repeat(auto-fit, minmax(min(315px, 100%), 1fr)); gap: 12px 16px; }
 .choices, .reports { display: grid; align-content: start; gap: 12px; }
 
+/* At dawn a single column has the opening, then the dares, and then the choices. */
+.dares-first { display: flex; flex-direction: column; }
+.dares-first .reports { display: contents; }
+.dares-first .opening { order: -1; }
+
 main.no-day { display: grid; grid-template: "masthead" 36px "notice" auto / minmax(0, 440px); place-content: center; }
 .lost-day { display: grid; justify-items: start; gap: 12px; padding: 20px; border-radius: 14px; background: var(--panel); }
 .lost-day h2 { font-size: 1.45rem; outline: none; }

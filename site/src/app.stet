@@ -49,7 +49,7 @@ view Page() {
       <LostDay/>
     } else if game.has_day {
       <div class="valley"><ValleyMap/></div>
-      <div class="panel" key={game.today.is_over}>
+      <div id="panel" class="panel" key={game.today.is_over}>
         if game.today.is_over { <Homecoming/> } else { <Here/> }
       </div>
       <ChordBoard/>
@@ -97,31 +97,33 @@ view LostDay() {
   </section>
 }
 
-// This is the width at which app.css puts everything in one column.
-fn is_window_narrow() -> Bool { Window.matches_media("(max-width: 999px)") }
+// These are the windows in which app.css has room for the news beside the choices.
+fn has_two_columns() -> Bool {
+  Window.matches_media("(min-width: 1360px) and (min-aspect-ratio: 2 / 1)")
+}
 
 view Here() {
-  var is_narrow = is_window_narrow()
+  var is_one_column = not has_two_columns()
 
   // A first strike can lose the secret, so in a single column the dares have to be read before it.
-  live dares_go_first = @is_narrow and game.today.time == dawn and game.dares is not none
+  live dares_go_first = @is_one_column and game.today.time == dawn and game.dares is not none
 
   task follow_width {
     loop {
       await Window.wait_for(["resize"])
-      @is_narrow = is_window_narrow()
+      @is_one_column = not has_two_columns()
     }
   }
 
   // The page may still be scrolled to the button that began the day.
   task show_dares {
     run while @dares_go_first
-    restart on game.dares
+    restart on game.dares, game.today.tuning
 
-    Window.scroll("html", 0, 0)
+    game.scroll_to_top()
   }
 
-  <div class="columns-if-wide">
+  <div class="columns-if-wide" class.dares-first={@dares_go_first}>
     <div class="choices">
       if @dares_go_first and game.dares is some(dares) { <DareList dares={dares}/> }
       <header class="here">

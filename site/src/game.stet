@@ -298,8 +298,14 @@ pub action try_again() {
   if not await agrees_to_forget("Go back to dawn?", detail) { return }
   if kept_text() != asked_about { return spare_kept_day() }
   forget_moves()
-  Window.scroll("html", 0, 0)
+  scroll_to_top()
   Window.focus("here")
+}
+
+// A phone scrolls the page, and a laptop scrolls its panel.
+pub fn scroll_to_top() {
+  Window.scroll("html", 0, 0)
+  Window.scroll("panel", 0, 0)
 }
 
 pub fn forget_moves() {

@@ -26,7 +26,8 @@ pub fn wordiest_dares() -> Dares {
   deck = Deck()
   muddle = deck.muddles.max_by(one => challenge(:muddle(one)).size) else panic("no muddles")
   rumor = deck.rumors.max_by(one => challenge(:rumor(one)).size) else panic("no rumors")
-  choices = deck.secrets.map(secret => Dares { muddle, rumor, secret }).filter(one => one.make_sense())
+  choices =
+    deck.secrets.map(secret => Dares { muddle, rumor, secret }).filter(one => one.make_sense())
   choices.max_by(one => challenge(:secret(one.secret)).size) else panic("no secrets")
 }
 

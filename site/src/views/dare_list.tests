@@ -228,11 +228,20 @@ test "a phone shows the dares if a day is tried again before its first move" {
   expect_dares_first(tab)
 }
 
-test "a laptop has the dares after the roads at dawn, and they follow a change of size" {
+test "a short, wide window has the dares beside the choices, and they follow a change of size" {
   tab = open_saved_game(daring_save)
-  expect tab.bounding_box(css(".dares")).y > tab.bounding_box(css(".roads")).y
+  tab.resize(1440, 700)
+  things = tab.bounding_box(css(".things"))
+  expect tab.bounding_box(css(".dares")).x > things.x + things.width
   tab.resize(390, 800)
   expect_dares_first(tab)
+}
+
+test "a laptop has the dares before the strike buttons at dawn, and then after the roads" {
+  tab = open_saved_game(daring_save)
+  expect tab.texts(css(".dares, .things"))[0].contains("Never let")
+  tab.click(each("One stroke on the horseshoe", "Hop to the Inn", "Lie still for an hour"))
+  expect tab.bounding_box(css(".dares")).y > tab.bounding_box(css(".roads")).y
 }
 
 // The opening words, the dares and the churn's buttons are wholly on the screen, and in the part of
