@@ -1,13 +1,16 @@
 import json
-import test_tabs { BrowserTab, becomes_true, css, wait }
+import test_tabs { BrowserTab, becomes_true, css, open_tab, wait }
 import ../audio/speaker { Speaker }
-import ../helpers { SilentSpeaker, follow, is_drawn_at, open_known_game, open_saved_game }
+import ../helpers {
+  SilentSpeaker, daring_link, follow, is_drawn_at, open_known_game, open_saved_game,
+}
 import ../rules/casting { cast_bells }
 import ../rules/day { Move, play_all }
 import ../rules/model { model_after, wander }
 import ../rules/notes { Note }
 import ../rules/things { Timbre }
 import ../rules/villagers { alarm_raised_by }
+import ../words/chronicle { move_in_words }
 import ../words/ending { expected_account, expected_blame, expected_headline }
 
 with test_tabs, Speaker = SilentSpeaker {}
@@ -219,6 +222,52 @@ test "a renewal names the alarms that carried the renewing sound" {
     "Bram took Wren's whistle for a wedding, and went behind the forge to wash his neck.",
     "Begun by strike 2, by way of Wren's whistle",
   ]
+}
+
+// The blames of the lines, under one strike, that have these words.
+fn blames_for(tab: BrowserTab, strike: Int, words: Str) -> List<Text> {
+  lines = tab.texts(css("#strike-{strike} :is(p, small)"))
+  lines.chunks(2).filter(pair => pair[0].starts_with(words)).map(pair => Text(pair[1]))
+}
+
+test "an alarm that only renews its own strike's errand isn't said to have begun it" {
+  tab = open_tab("/{daring_link.replace("horn.bram_dinner", "whistle.marta_wedding")}")
+  follow(tab, [
+    "Hop to the Forge",
+    "Five strokes on the anvil",
+    "Five strokes on the anvil",
+    "Lie still for an hour",
+    "Hop to the Ditch",
+  ])
+  for move in way_home { tab.click(move_in_words(move)) }
+
+  surer = "Marta heard Wren's whistle, and was surer than ever of a wedding."
+  tab.click("Copy the tale")
+  copied = tab.copied() else panic("nothing was copied")
+  for (strike, words, blame) in [
+    (1, surer, "Begun by strike 1, renewed by way of Wren's whistle"),
+    (1, "Bram took Wren's whistle for a wedding", "Begun by strike 1, by way of Wren's whistle"),
+    (2, surer, "Begun by strike 1, renewed by strike 2, by way of Wren's whistle"),
+  ] {
+    expect blames_for(tab, strike, words) == [blame]
+    expect copied.lines().any(line => line.starts_with("- {words}") and line.ends_with("({blame})"))
+  }
+
+  reports = "There were reports of 4 dinners, 5 weddings, 1 flood, 4 fires and 3 wolves."
+  expect tab.texts(css(".standing"))[1] == "Not won" and tab.has_text(css(".epilogue"), reports)
+  expect copied.contains("for a wedding. (Not won)") and copied.contains(reports)
+}
+
+test "the earlier strikes tell of such a renewal too, with all of its alarms" {
+  tab = open_tab("/{daring_link}")
+  barrel = "One stroke on the water barrel"
+  follow(tab, ["Hop to the Forge", barrel, barrel, "Earlier strikes"])
+  expect blames_for(tab, 1, "Bram took it for dinner") == ["Begun by strike 1"]
+  expect blames_for(tab, 1, "Bram heard Marta's gong, and was surer than ever of dinner.")
+    == ["Begun by strike 1, renewed by way of Tam's horn and Marta's gong"]
+  expect blames_for(tab, 1, "Osk took Marta's gong for a flood")
+    == ["Begun by strike 1, by way of Tam's horn and Marta's gong"]
+  expect tab.texts(css(".dares .standing"))[1..] == ["Open", "Lost by strike 1"]
 }
 
 test "an errand that was interrupted, or ran out, begins afresh" {
