@@ -90,6 +90,21 @@ test "a rumor or a secret names the strike that the tale first blames for it" (s
   }
 }
 
+test "a line says that alarms began an errand just if they did" (seed: Int) {
+  tuning = cast_bells(seed)
+  moves = wander(tuning, seed, 200)
+  reactions = model_after(tuning, moves).story.flat_map(chapter => chapter.reactions)
+  told = tale(play_all(tuning, moves))
+  lines = told.lines().filter(line => line.starts_with("- "))
+  expect lines.size == reactions.size
+  for i, reaction in reactions {
+    // Any alarms that come after this word are said to have renewed it.
+    (of_beginning, _) = lines[i].cut_text("renewed")
+    expect of_beginning.contains("by way of")
+      == (not reaction.by_way_of.is_empty() and not reaction.is_renewed)
+  }
+}
+
 test "the summing-up reports each errand once, however often it was renewed" (seed: Int) {
   tuning = cast_bells(seed)
   moves = wander(tuning, seed, 200)
