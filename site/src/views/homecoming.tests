@@ -47,7 +47,8 @@ test "the ending lays every disturbance at the right strike's door" {
   expect tab.texts(css("#strike-1 small"))
     == List.filled(3, Text("Begun by strike 1"))
       + List.filled(3, Text("Begun by strike 1, by way of Tam's horn"))
-      + List.filled(2, Text("Begun by strike 1, by way of Tam's horn and Marta's gong"))
+      + [Text("Begun by strike 1, renewed by way of Tam's horn and Marta's gong")]
+      + [Text("Begun by strike 1, by way of Tam's horn and Marta's gong")]
   expect tab.texts(css("#strike-2 small")) == List.filled(3, Text("Begun by strike 2"))
   expect tab.texts(css("#strike-3 p")) == ["Nobody heard it."]
   expect tab.texts(css("#strike-4 p")) == [

@@ -53,19 +53,26 @@ pub fn account(strike: Strike, disturbance: Disturbance) -> Text {
   "{who} took {sound} for {meaning}, and {deed(signal)}."
 }
 
+fn alarms_behind(strike: Strike, disturbance: Disturbance) -> Text {
+  listed(strike.chain_to(disturbance.wave).map(whose_alarm))
+}
+
 // This is empty if they heard the strike itself.
 pub fn by_way_of(strike: Strike, disturbance: Disturbance) -> Text {
-  alarms = strike.chain_to(disturbance.wave).map(whose_alarm)
-  if alarms.is_empty() { "" } else { ", by way of {listed(alarms)}" }
+  alarms = alarms_behind(strike, disturbance)
+  if alarms.is_empty() { "" } else { ", by way of {alarms}" }
 }
 
 pub fn blame(strike: Strike, disturbance: Disturbance) -> Text {
   first = strike.beginning(disturbance)
-  renewal = if first == disturbance.strike {
-    ""
+  rest: Text = if first != disturbance.strike {
+    ", renewed by strike {disturbance.strike}{by_way_of(strike, disturbance)}"
+  } else if strike.is_renewal(disturbance) {
+    // Only an alarm can renew an errand within the strike that began it.
+    ", renewed by way of {alarms_behind(strike, disturbance)}"
   } else {
-    ", renewed by strike {disturbance.strike}"
+    by_way_of(strike, disturbance)
   }
 
-  "Begun by strike {first}{renewal}{by_way_of(strike, disturbance)}"
+  "Begun by strike {first}{rest}"
 }

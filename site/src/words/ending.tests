@@ -35,8 +35,9 @@ pub fn expected_blame(story: [Chapter], chapter: Int, reaction: Int) -> Text {
   if first != chapter + 1 { line.add(", renewed by strike {chapter + 1}") }
   var names = alarm_names(story[chapter].reactions[reaction])
   last = names.pop() else return line
-  if names.is_empty() { return "{line}, by way of {last}" }
-  "{line}, by way of {names.join(", ")} and {last}"
+  is_renewed_at_once = first == chapter + 1 and story[chapter].reactions[reaction].is_renewed
+  line.add(if is_renewed_at_once { ", renewed by way of " } else { ", by way of " })
+  if names.is_empty() { "{line}{last}" } else { "{line}{names.join(", ")} and {last}" }
 }
 
 test "the tale sets each disturbance beside its own strike and alarms" (seed: Int) {
@@ -170,7 +171,7 @@ test "a short day's tale, word for word" {
     - Marta took Tam's horn for dinner, and {deed(:marta_dinner)}. (Begun by strike 1, by way of Tam's horn)
     - Miss Quill took Tam's horn for a storm, and {deed(:quill_storm)}. (Begun by strike 1, by way of Tam's horn)
     - Old Ives took Tam's horn for dinner, and {deed(:ives_dinner)}. (Begun by strike 1, by way of Tam's horn)
-    - Bram heard Marta's gong, and was surer than ever of dinner. (Begun by strike 1, by way of Tam's horn and Marta's gong)
+    - Bram heard Marta's gong, and was surer than ever of dinner. (Begun by strike 1, renewed by way of Tam's horn and Marta's gong)
     - Osk took Marta's gong for a flood, and {deed(:osk_flood)}. (Begun by strike 1, by way of Tam's horn and Marta's gong)
 
     Strike 2, 7:30 am: Four strokes on the copper pan
