@@ -171,17 +171,17 @@ task keep_first_game {
   await hear_other_tabs()
   if kept_text() is not none { return }
   keep(game)
-  if linked is not none { guard_link(link, game.dawn()) }
+  if linked is not none { guard_link(link, game) }
 }
 
 // Two tabs can each find nothing kept and save in the same instant, and the later one wins. If that
 // loses a link's day, the link goes back in the address, to be asked about.
-action guard_link(link: Address, dawn: Dawn) {
+action guard_link(link: Address, linked: SavedGame) {
   restart if running
 
-  await race(() => await sleep(1s), () => { await until @playing.dawn() != dawn })
+  await race(() => await sleep(1s), () => { await until @playing != linked })
   @saved.read_again()
-  if not @has_day or @playing.dawn() == dawn or is_link(@address.added) { return }
+  if not @has_day or @playing.dawn() == linked.dawn() or is_link(@address.added) { return }
   window.history.replace_state(window.history.state, "", link.plain + link.added)
   @address = link
 }

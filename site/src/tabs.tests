@@ -107,12 +107,13 @@ test "a link's day that's saved over as it opens is asked about, whatever replac
 test "a link's day isn't asked about again once it's been played on, or given up" {
   (first, second) = (open_tab("/{daring_link}"), open_tab("/"))
   (tab, delay, buttons) = each(
-    (second, 0s, ["Hop to the Inn", "Hop to the Forge"]),
-    (first, 0s, ["New day", "Start again"]),
-    (second, 2s, ["New day", "Start again"]),
+    (second, 0s, "Hop to the Inn, Hop to the Forge"),
+    (second, 0s, "Hop to the Inn, New day, Start again"),
+    (first, 0s, "New day, Start again"),
+    (second, 2s, "New day, Start again"),
   )
   wait(delay)
-  for button in buttons { tab.click(button) }
+  for button in buttons.split_text(", ") { tab.click(button) }
   wait(2s)
   expect first.count(css("dialog")) == 0 and first.address() == "/"
 }
