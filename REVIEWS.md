@@ -1,5 +1,8 @@
 # Reviews
 
+Nothing below is still open. The owner has settled the questions, and each bug is either fixed or
+given under Limits in README.md.
+
 ## 2027-01-08, at e720c8a
 
 I tried the built site in Chromium, served from a folder. "The usual link" below is the page's address
