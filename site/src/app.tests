@@ -1,7 +1,9 @@
 import sim { always }
 import test_tabs { BrowserTab, css, in_row, open_blank_tab, open_tab, wait }
 import ./audio/speaker { Cue }
-import ./helpers { SilentSpeaker, follow, is_drawn_at, open_known_game, open_saved_game }
+import ./helpers {
+  SilentSpeaker, follow, is_drawn_at, open_day, open_known_game, open_saved_game, whereabouts,
+}
 import ./rules/casting { cast_bells }
 import ./rules/model { Model, wander }
 import ./words/ending { expected_account, expected_headline }
@@ -89,7 +91,7 @@ test "the roads say why they're shut, and how long they'll stay open" {
   follow(tab, ["Hop to the Orchard"])
   expect tab.is_focused(css("#here"))
   follow(tab, ["Lie still for an hour"])
-  expect tab.texts(css("#here, .clock")) == ["The Orchard", "7:20 am"]
+  expect whereabouts(tab) == ["The Orchard", "7:20 am"]
   expect tab.texts(css(".roads p"))[0]
     == "Geese hold the lane. They follow Wren anywhere, even to dinner."
   expect tab.is_disabled("Hop to the Ditch") and tab.count(css(".thought, .no-entry")) == 0
@@ -185,7 +187,7 @@ test "two tabs play the same day" {
   (first, second) = (open_tab("/"), open_tab("/"))
   first.click("Three strokes on the milk churn")
   second.click("Hop to the Orchard")
-  expect first.texts(css("#here, .clock")) == ["The Orchard", "6:20 am"]
+  expect whereabouts(first) == ["The Orchard", "6:20 am"]
   expect first.count(css(".thought")) == 3
   expect first.texts(css(".bells .note")) == second.texts(css(".bells .note"))
 }
@@ -195,7 +197,7 @@ test "a damaged save can be given up for a new day, even if there's no room to s
   tab.set_storage_full(each(false, true))
   follow(tab, ["Start a new day", "Start again"])
   follow(tab, ["One stroke on the horseshoe", "Hop to the Orchard"])
-  expect tab.texts(css("#here, .clock")) == ["The Orchard", "6:20 am"]
+  expect whereabouts(tab) == ["The Orchard", "6:20 am"]
 }
 
 test "the game can be played if there's no room to save, from the start or later" {
@@ -205,10 +207,10 @@ test "the game can be played if there's no room to save, from the start or later
   bells = tab.texts(css(".bells .note"))
   tab.set_storage_full(true)
   follow(tab, ["One stroke on the horseshoe", "New day", "Cancel", "Hop to the Orchard"])
-  expect tab.texts(css("#here, .clock")) == ["The Orchard", "6:20 am"]
+  expect whereabouts(tab) == ["The Orchard", "6:20 am"]
   expect tab.texts(css(".bells .note")) == bells
   follow(tab, ["New day", "Start again", "Hop to the Inn"])
-  expect tab.texts(css("#here, .clock")) == ["The Inn", "6:10 am"]
+  expect whereabouts(tab) == ["The Inn", "6:10 am"]
 }
 
 test "a day in progress is only given up after asking" {
@@ -320,7 +322,7 @@ test "all day long, the page shows the model's hearers, news and roads"
     with Speaker = SilentSpeaker {} {
   set_time_limit(120s)
   seed = each(13, 6)
-  tab = open_saved_game("\{\"seed\":{seed}\}")
+  tab = open_day(seed, [])
   var expected = Model { tuning: cast_bells(seed) }
   for move in wander(expected.tuning, seed, 100) {
     earlier = expected.time
@@ -340,8 +342,7 @@ test "all day long, the page shows the model's hearers, news and roads"
       tab.click(if move is :walk(to) { "Hop to the {to.label}" } else { "Lie still for an hour" })
     }
 
-    expect tab.texts(css("#here, .clock"))
-      == ["The {expected.stop.label}", clock_time(expected.time)]
+    expect whereabouts(tab) == ["The {expected.stop.label}", clock_time(expected.time)]
     expect offers_just(tab, expected)
   }
 

@@ -5,7 +5,10 @@ import codec
 import sha256
 import test_tabs { BrowserTab, css, open_blank_tab, open_tab, wait }
 import ./audio/speaker { Speaker }
-import ./helpers { SilentSpeaker, daring_save, follow, open_saved_game }
+import ./helpers {
+  SilentSpeaker, at_the_inn, follow, open_saved_game, put_save, save_in, standings, usual_save,
+  whereabouts,
+}
 import ./rules/bells { Bell, Tuning }
 import ./rules/dares { Muddle, usual_dares }
 import ./rules/day { Day }
@@ -119,7 +122,7 @@ test "the page shows a kept ending as it was" with test_tabs {
     "There were reports of 7 dinners, 2 floods, 1 fire and 4 storms. "
       + "It was all you. Hob, Pike and Sister Agnes had a quiet day.",
   ]
-  expect tab.stored(:local, "clapper") == kept("school.json")
+  expect save_in(tab) == kept("school.json")
 }
 
 test "the page goes on from a kept day, and saves each kind of move as it always has"
@@ -128,7 +131,7 @@ test "the page goes on from a kept day, and saves each kind of move as it always
     `{"seed":987656102,"moves":[{"walk":"inn"},{"walk":"forge"},{"strike":["barrel",3]},`
       + `{"strike":["anvil",1]},{"walk":"ditch"},{"walk":"orchard"},{"strike":["watering_can",3]}]}`
   )
-  expect tab.texts(css("#here, .clock")) == ["The Orchard", "7:10 am"]
+  expect whereabouts(tab) == ["The Orchard", "7:10 am"]
   follow(tab, [
     "Five strokes on the cider vat",
     "Hop to the Schoolhouse",
@@ -137,14 +140,14 @@ test "the page goes on from a kept day, and saves each kind of move as it always
     "Lie still for an hour",
     "Stay for good",
   ])
-  expect tab.stored(:local, "clapper") == with_version(1, kept("school.json"))
+  expect save_in(tab) == with_version(1, kept("school.json"))
 }
 
 test "a save gains nothing by moves that the rules forbid" with test_tabs {
   tab = open_saved_game(
     `{"seed":1,"moves":[{"walk":"chapel"},{"strike":["chapel_bell",1]},"stay_for_good","rest"]}`
   )
-  expect tab.texts(css("#here, .clock")) == ["The Ditch", "7:00 am"]
+  expect whereabouts(tab) == ["The Ditch", "7:00 am"]
   expect tab.is_visible("5 bells could be yours.")
 }
 
@@ -156,7 +159,7 @@ test "a new day never has the chord or the muddle of the day before" with test_t
   for _ in 0..200 {
     tab.click("New day")
     tab.click("Start again")
-    save = json.decode<SavedGame>(tab.stored(:local, "clapper") else panic("nothing was saved"))
+    save = json.decode<SavedGame>(save_in(tab) else panic("nothing was saved"))
     expect cast_bells(save.seed).memory != earlier
     earlier = cast_bells(save.seed).memory
     expect save.version == 2 and save.dares is some(drawn) and drawn.muddle != muddle
@@ -164,7 +167,6 @@ test "a new day never has the chord or the muddle of the day before" with test_t
   }
 }
 
-const at_the_inn = `{"seed":1,"moves":[{"walk":"inn"}]}`
 const nine_strokes = `{"seed":1,"moves":[{"walk":"inn"},{"strike":["soup_pot",9]}]}`
 const from_the_future = `{"version":99,"seed":1,"moves":[{"walk":"inn"}]}`
 
@@ -173,7 +175,7 @@ fn expect_no_day(tab: BrowserTab, save: Str) {
   expect tab.is_visible("Your kept day can't be read.") and tab.is_visible("Start a new day")
   expect tab.count(css("button")) == 3 and tab.is_visible("How to play") and tab.is_visible("Mute")
   expect tab.count(css(".map, .note")) == 0
-  expect tab.stored(:local, "clapper") == save
+  expect save_in(tab) == save
 }
 
 test "a save that can't be read is kept until the player agrees to a new day" with test_tabs {
@@ -187,36 +189,36 @@ test "a save that can't be read is kept until the player agrees to a new day" wi
 
   follow(tab, ["Start a new day", "Start again"])
   bells = tab.texts(css(".bells .note"))
-  new_save = tab.stored(:local, "clapper")
-  expect tab.texts(css("#here, .clock")) == ["The Ditch", "6:00 am"] and bells.size == 20
+  new_save = save_in(tab)
+  expect whereabouts(tab) == ["The Ditch", "6:00 am"] and bells.size == 20
   expect new_save is some(text) and text.starts_with(`{"version":2,`)
   tab.reload()
-  expect tab.texts(css(".bells .note")) == bells and tab.stored(:local, "clapper") == new_save
+  expect tab.texts(css(".bells .note")) == bells and save_in(tab) == new_save
 }
 
 test "a save of version 1, or with no version, opens without a word" with test_tabs {
   save = each(at_the_inn, `{"version":1,"seed":1,"moves":[{"walk":"inn"}]}`)
   tab = open_saved_game(save)
-  expect tab.texts(css("#here, .clock")) == ["The Inn", "6:10 am"]
+  expect whereabouts(tab) == ["The Inn", "6:10 am"]
   expect not tab.is_visible("Your kept day can't be read.")
-  expect tab.stored(:local, "clapper") == save
+  expect save_in(tab) == save
 }
 
 test "a save of version 2 names its dares, and keeps them from move to move" with test_tabs {
-  expect read_save(daring_save)?.dares == usual_dares
-  tab = open_saved_game(daring_save)
+  expect read_save(usual_save)?.dares == usual_dares
+  tab = open_saved_game(usual_save)
   tab.click("Hop to the Inn")
-  expect tab.stored(:local, "clapper") == daring_save.replace("[]", `[{"walk":"inn"}]`)
+  expect save_in(tab) == usual_save.replace("[]", `[{"walk":"inn"}]`)
 }
 
 test "a first visit begins a day with dares, and so does a save's removal" with test_tabs {
   tab = open_tab("/")
-  first = tab.stored(:local, "clapper") else panic("nothing was saved")
+  first = save_in(tab) else panic("nothing was saved")
   expect read_save(first)?.dares is not none
 
-  tab.store(:local, "clapper", none, is_heard: each(true, false))
+  put_save(tab, none, is_heard: each(true, false))
   tab.click("Hop to the Inn")
-  second = tab.stored(:local, "clapper") else panic("nothing was saved")
+  second = save_in(tab) else panic("nothing was saved")
   expect read_save(second) is some(save)
     and save.dares is not none
     and save.seed != read_save(first)?.seed
@@ -225,8 +227,8 @@ test "a first visit begins a day with dares, and so does a save's removal" with 
 test "a save whose dares are missing or make no sense can't be read" with test_tabs {
   set_time_limit(120s)
   (good, bad) = each(
-    (daring_save, `{"version":2,"seed":1,"moves":[{"walk":"inn"}]}`),
-    (daring_save, `{"version":2,"seed":1,"dares":null,"moves":[{"walk":"inn"}]}`),
+    (usual_save, `{"version":2,"seed":1,"moves":[{"walk":"inn"}]}`),
+    (usual_save, `{"version":2,"seed":1,"dares":null,"moves":[{"walk":"inn"}]}`),
     (`"version":2`, `"version":1`),
     (`"version":2`, `"version":3`),
     (`,"secret":"marta_funeral"`, ""),
@@ -247,7 +249,7 @@ test "a save whose dares are missing or make no sense can't be read" with test_t
     ("marta_funeral", "tam_storm"),
     ("marta_funeral", "quill_fire"),
   )
-  save = daring_save.replace(good, bad)
+  save = usual_save.replace(good, bad)
   expect_no_day(open_saved_game(save), save)
 }
 
@@ -270,7 +272,7 @@ fn damaged(damage: Damage) -> Text {
 test "no spoiled save is read" (damage: Damage) { expect read_save(damaged(damage)) is none }
 
 test "no save with dares is read if it's cut short, or has a spoiled letter" {
-  save = daring_save.replace("[]", each("[]", `[{"walk":"inn"}]`))
+  save = usual_save.replace("[]", each("[]", `[{"walk":"inn"}]`))
   for at in 0..save.size {
     expect read_save(save[..at]) is none
     if save[at] is 'a'..='z' { expect read_save("{save[..at]}X{save[at + 1..]}") is none }
@@ -303,7 +305,7 @@ test "whatever spoils a save, and whenever, it stays until the player agrees"
   if arrival is :during_a_strike { tab.click("Five strokes on the soup pot") }
   if arrival is :during_a_replay { tab.click("Replay the day") }
   if arrival is :at_a_card { tab.click("Tam the shepherd") }
-  tab.store(:local, "clapper", save, is_heard: arrival is not :unheard_until(_))
+  put_save(tab, save, is_heard: arrival is not :unheard_until(_))
   if arrival is :unheard_until(button) { tab.click(button) }
   sounds = Speaker.play.calls.size
   wait(20s)
@@ -314,7 +316,7 @@ test "whatever spoils a save, and whenever, it stays until the player agrees"
   expect tab.count(css("dialog")) == 0
   tab.click("Hop to the Forge")
   tab.reload()
-  expect tab.texts(css("#here, .clock")) == ["The Forge", "6:10 am"]
+  expect whereabouts(tab) == ["The Forge", "6:10 am"]
 }
 
 test "a save is never taken for a fresh day because its moves are hidden" with test_tabs {
@@ -333,18 +335,18 @@ test "agreeing to forget one day doesn't forget another that was saved meanwhile
       "Start a new day"
     }
   )
-  tab.store(:local, "clapper", other, is_heard: each(true, false))
+  put_save(tab, other, is_heard: each(true, false))
   tab.click("Start again")
-  expect tab.stored(:local, "clapper") == other
+  expect save_in(tab) == other
 }
 
 test "the day comes back if another tab mends its save, and a new one if that's removed"
     with test_tabs {
   tab = open_saved_game(nine_strokes)
-  tab.store(:local, "clapper", at_the_inn)
-  expect tab.texts(css("#here, .clock")) == ["The Inn", "6:10 am"]
-  tab.store(:local, "clapper", nine_strokes)
-  tab.store(:local, "clapper", none)
+  put_save(tab, at_the_inn)
+  expect whereabouts(tab) == ["The Inn", "6:10 am"]
+  put_save(tab, nine_strokes)
+  put_save(tab, none)
   bells = tab.texts(css(".bells .note"))
   tab.reload()
   expect tab.texts(css(".bells .note")) == bells and bells.size == 20
@@ -355,20 +357,20 @@ test "a day that there was no room for isn't saved over another tab's" with test
   tab.set_storage_full(true)
   tab.click("Hop to the Forge")
   tab.set_storage_full(false)
-  tab.store(:local, "clapper", from_the_future)
+  put_save(tab, from_the_future)
   tab.click("Hop to the Ditch")
-  expect tab.stored(:local, "clapper") == from_the_future
+  expect save_in(tab) == from_the_future
 }
 
 test "a day is tried again only after asking, with the same bells and dares"
     with test_tabs, Speaker = SilentSpeaker {} {
-  tab = open_saved_game(daring_save)
+  tab = open_saved_game(usual_save)
   at_dawn = tab.screen()
   follow(tab, ["Hop to the Forge", "One stroke on the water barrel"])
-  expect tab.texts(css(".dares .standing")) == ["Open", "Open", "Lost by strike 1"]
-  (screen, save) = (tab.screen(), tab.stored(:local, "clapper"))
+  expect standings(tab) == ["Open", "Open", "Lost by strike 1"]
+  (screen, save) = (tab.screen(), save_in(tab))
   follow(tab, ["Try this day again", "Cancel"])
-  expect tab.screen() == screen and tab.stored(:local, "clapper") == save
+  expect tab.screen() == screen and save_in(tab) == save
 
   // It also stops a strike that's still playing out.
   for button in ["Five strokes on the anvil", "Try this day again", "Start again"] {
@@ -377,10 +379,10 @@ test "a day is tried again only after asking, with the same bells and dares"
 
   expect tab.count(css(".thought, .ripple")) == 0 and tab.is_focused(css("#here"))
   for _ in 0..2 {
-    expect tab.texts(css("#here, .clock")) == ["The Ditch", "6:00 am"]
+    expect whereabouts(tab) == ["The Ditch", "6:00 am"]
     expect tab.is_visible("5 bells could be yours.")
-    expect tab.texts(css(".dares .standing")) == ["Open", "Open", "Open"]
-    expect tab.screen() == at_dawn and tab.stored(:local, "clapper") == daring_save
+    expect standings(tab) == ["Open", "Open", "Open"]
+    expect tab.screen() == at_dawn and save_in(tab) == usual_save
     tab.reload()
   }
 }
@@ -388,18 +390,16 @@ test "a day is tried again only after asking, with the same bells and dares"
 test "a day of version 1 stays so when it's played on and tried again, and the next has dares"
     with test_tabs {
   tab = open_saved_game(at_the_inn)
-  expect tab.texts(css("#here, .clock")) == ["The Inn", "6:10 am"] and tab.count(css(".dares")) == 0
+  expect whereabouts(tab) == ["The Inn", "6:10 am"] and tab.count(css(".dares")) == 0
   tab.click("Hop to the Forge")
-  expect tab.stored(:local, "clapper")
-    == `{"version":1,"seed":1,"moves":[{"walk":"inn"},{"walk":"forge"}]}`
+  expect save_in(tab) == `{"version":1,"seed":1,"moves":[{"walk":"inn"},{"walk":"forge"}]}`
   follow(tab, ["Try this day again", "Start again"])
   tab.reload()
-  expect tab.stored(:local, "clapper") == `{"version":1,"seed":1,"moves":[]}`
-  expect tab.texts(css("#here, .clock")) == ["The Ditch", "6:00 am"]
-    and tab.count(css(".dares")) == 0
+  expect save_in(tab) == `{"version":1,"seed":1,"moves":[]}`
+  expect whereabouts(tab) == ["The Ditch", "6:00 am"] and tab.count(css(".dares")) == 0
 
   follow(tab, ["New day", "Start again"])
-  expect read_save(tab.stored(:local, "clapper") else "")?.version == 2
+  expect read_save(save_in(tab) else "")?.version == 2
   expect tab.count(css(".dares li")) == 3
 }
 
@@ -411,7 +411,7 @@ test "a day's dares are the same in every tab, whatever either does to its moves
   first.click("Lie still for an hour")
   second.reload()
   for tab in [first, second] {
-    expect tab.texts(css("#here, .clock")) == ["The Ditch", "7:00 am"]
+    expect whereabouts(tab) == ["The Ditch", "7:00 am"]
     expect tab.texts(css(".challenge")) == drawn and drawn.size == 3
   }
 }
@@ -422,6 +422,6 @@ test "a day that there's no room to save is tried again with its own dares" with
   tab.visit("/")
   drawn = tab.texts(css(".challenge, .bells .note"))
   follow(tab, ["Hop to the Inn", "Try this day again", "Start again"])
-  expect tab.texts(css("#here, .clock")) == ["The Ditch", "6:00 am"]
+  expect whereabouts(tab) == ["The Ditch", "6:00 am"]
   expect tab.texts(css(".challenge, .bells .note")) == drawn and drawn.size == 23
 }

@@ -1,14 +1,16 @@
 import test_tabs { BrowserTab, css, open_blank_tab, open_tab, wait }
 import ./audio/speaker { Speaker }
 import ./helpers {
-  SilentSpeaker, daring_link, daring_save, expect_dares_first, follow, open_saved_game,
+  SilentSpeaker, at_the_inn, expect_dares_first, follow, make_moves, open_saved_game, other_link,
+  put_save, save_in, spared, standings, usual_challenges, usual_link, usual_save, whereabouts,
 }
 import ./rules/dares { usual_dares }
+import ./rules/day { way_to_ring_chapel }
 
 // Links that have been sent can't be changed, so these have to go on meaning the same days.
 test "a link is written and read as it always has been" {
   (dawn, link) = each(
-    (Dawn { version: 2, seed: 1, dares: usual_dares }, daring_link),
+    (Dawn { version: 2, seed: 1, dares: usual_dares }, usual_link),
     (Dawn { version: 1, seed: 987656102, dares: none }, "#day=1.987656102.end"),
   )
   expect dawn.link() == link and read_link(link) == dawn
@@ -27,7 +29,7 @@ test "any seed that a save can hold has a link" {
 }
 
 test "a link that's cut short anywhere is still known for one, and holds no day" {
-  link = each(daring_link, "#day=1.987656102.end")
+  link = each(usual_link, other_link)
   for size in 1..link.size {
     expect is_link(link[..size]) and read_link(link[..size]) is none
   }
@@ -38,7 +40,7 @@ test "a link with an unknown version, or dares that are missing or make no sense
     ("=2.", "=3."),
     ("=2.", "=0."),
     ("=2.", "=1."),
-    (daring_link, "#day=2.1.end"),
+    (usual_link, "#day=2.1.end"),
     (".1.", ".x."),
     (".1.", ".99999999999999999999."),
     (".osk_flood", ""),
@@ -48,48 +50,43 @@ test "a link with an unknown version, or dares that are missing or make no sense
     ("marta_funeral", "wren_funeral"),
     ("marta_funeral", "bram_fire"),
   )
-  link = daring_link.replace(good, bad)
+  link = usual_link.replace(good, bad)
   expect is_link(link) and read_link(link) is none
 }
 
 expect not is_link("") and not is_link("#here") and not is_link("#days")
 
 const no_day = "That link doesn't hold a day."
-const at_the_inn = `{"seed":1,"moves":[{"walk":"inn"}]}`
 
 fn expect_usual_dawn(tab: BrowserTab) {
-  expect tab.texts(css("#here, .clock")) == ["The Ditch", "6:00 am"]
+  expect whereabouts(tab) == ["The Ditch", "6:00 am"]
   expect tab.is_visible("5 bells could be yours.") and tab.count(css(".upshot, dialog")) == 0
-  expect tab.texts(css(".challenge")) == [
-    "Have Wren expect a wolf, Bram a fire and Osk a flood, all at once.",
-    "Have Bram take Tam's horn for dinner.",
-    "Never let Marta expect a funeral.",
-  ]
+  expect tab.texts(css(".challenge")) == usual_challenges
   expect tab.texts(css(".standing")) == ["Open", "Open", "Open"]
 }
 
 test "a link's day begins at once on a first visit, and is kept like any other" with test_tabs {
-  tab = open_tab("/{daring_link}")
+  tab = open_tab("/{usual_link}")
   expect_usual_dawn(tab)
-  expect tab.stored(:local, "clapper") == daring_save and tab.address() == "/"
+  expect save_in(tab) == usual_save and tab.address() == "/"
   dares = tab.texts(css(".challenge"))
   tab.click("Hop to the Inn")
   tab.reload()
-  expect tab.texts(css("#here, .clock")) == ["The Inn", "6:10 am"] and tab.count(css("dialog")) == 0
+  expect whereabouts(tab) == ["The Inn", "6:10 am"] and tab.count(css("dialog")) == 0
   tab.close()
 
   later = open_tab("/")
-  expect later.texts(css("#here, .clock")) == ["The Inn", "6:10 am"]
+  expect whereabouts(later) == ["The Inn", "6:10 am"]
   expect later.texts(css(".challenge")) == dares
 }
 
 test "a link's day can be played if there's no room to save it" with test_tabs {
   tab = open_blank_tab()
   tab.set_storage_full(true)
-  tab.visit("/{daring_link}")
+  tab.visit("/{usual_link}")
   expect_usual_dawn(tab)
   tab.click("Hop to the Inn")
-  expect tab.texts(css("#here, .clock")) == ["The Inn", "6:10 am"]
+  expect whereabouts(tab) == ["The Inn", "6:10 am"]
 }
 
 test "a link replaces what the browser keeps only after a yes" with test_tabs {
@@ -97,8 +94,8 @@ test "a link replaces what the browser keeps only after a yes" with test_tabs {
   save = each(
     at_the_inn,
     `{"seed":2}`,
-    daring_save.replace("[]", `[{"walk":"inn"}]`),
-    daring_save.replace("marta_funeral", "marta_wedding"),
+    usual_save.replace("[]", `[{"walk":"inn"}]`),
+    usual_save.replace("marta_funeral", "marta_wedding"),
     "not a game",
   )
 
@@ -106,95 +103,91 @@ test "a link replaces what the browser keeps only after a yes" with test_tabs {
   first = open_saved_game(save)
   before = first.screen()
   tab = if each(true, false) { first } else { open_blank_tab() }
-  tab.visit("/{daring_link}")
-  expect tab.stored(:local, "clapper") == save
+  tab.visit("/{usual_link}")
+  expect save_in(tab) == save
   tab.click("Cancel")
   for _ in 0..2 {
-    expect tab.screen() == before and tab.stored(:local, "clapper") == save
+    expect tab.screen() == before and save_in(tab) == save
     tab.reload()
   }
 
-  tab.visit("/{daring_link}")
+  tab.visit("/{usual_link}")
   tab.click("Start again")
   expect_usual_dawn(tab)
   expect_usual_dawn(first)
-  expect tab.stored(:local, "clapper") == daring_save and tab.address() == "/"
+  expect save_in(tab) == usual_save and tab.address() == "/"
 }
 
 test "a link asks nothing if its day is already kept, at dawn" with test_tabs {
-  tab = open_saved_game(daring_save)
-  tab.visit("/{daring_link}")
+  tab = open_saved_game(usual_save)
+  tab.visit("/{usual_link}")
   expect_usual_dawn(tab)
   expect tab.address() == "/"
 }
 
 test "a link asks about a save that its tab hadn't heard of, and not about one that's gone"
     with test_tabs {
-  tab = open_saved_game(daring_save)
+  tab = open_saved_game(usual_save)
   save = each(some(Text(at_the_inn)), none)
-  tab.store(:local, "clapper", save, is_heard: false)
-  tab.visit("/{daring_link}")
+  put_save(tab, save, is_heard: false)
+  tab.visit("/{usual_link}")
   if save is not none {
-    expect tab.stored(:local, "clapper") == save
+    expect save_in(tab) == save
     tab.click("Start again")
   }
 
   expect_usual_dawn(tab)
-  expect tab.stored(:local, "clapper") == daring_save
+  expect save_in(tab) == usual_save
 }
 
 test "a yes to a link doesn't forget what another tab has saved meanwhile" with test_tabs {
   first = open_saved_game(at_the_inn)
-  second = open_tab("/{daring_link}")
+  second = open_tab("/{usual_link}")
   first.click("Hop to the Forge")
   second.click("Start again")
-  expect second.is_visible(
-    "Another tab has just changed your kept day, so it hasn't been forgotten."
-  )
-  for tab in [first, second] {
-    expect tab.texts(css("#here, .clock")) == ["The Forge", "6:20 am"]
-  }
+  expect second.is_visible(spared)
+  for tab in [first, second] { expect whereabouts(tab) == ["The Forge", "6:20 am"] }
 }
 
 test "a link that's pasted over a question, or over another link, is the one that a yes opens"
     with test_tabs {
   tab = open_saved_game(at_the_inn)
   if each(true, false) { tab.click("New day") } else { tab.visit("/#day=1.7.end") }
-  tab.visit("/{daring_link}")
+  tab.visit("/{usual_link}")
   tab.click("Start again")
   expect_usual_dawn(tab)
-  expect tab.stored(:local, "clapper") == daring_save
+  expect save_in(tab) == usual_save
 }
 
 test "a link stops a strike that's still playing out" with test_tabs, Speaker = SilentSpeaker {} {
   tab = open_saved_game(at_the_inn)
   tab.click("Five strokes on the soup pot")
-  tab.visit("/{daring_link}")
+  tab.visit("/{usual_link}")
   tab.click("Start again")
   expect tab.count(css(".thought, .ripple")) == 0
 }
 
 test "a link that's cut short says so, and a first visit has a day of its own" with test_tabs {
   set_time_limit(120s)
-  tab = open_tab("/{daring_link[..each(daring_link.size - 1, daring_link.size / 2, 3, 1)]}")
+  tab = open_tab("/{usual_link[..each(usual_link.size - 1, usual_link.size / 2, 3, 1)]}")
   expect tab.is_visible(no_day) and tab.count(css(".challenge")) == 3 and tab.address() == "/"
-  expect tab.stored(:local, "clapper") is some(save) and not save.contains(`"seed":1,`)
+  expect save_in(tab) is some(save) and not save.contains(`"seed":1,`)
 }
 
 test "a link that holds no day leaves what the browser keeps" with test_tabs {
   save = each(at_the_inn, "not a game")
   before = open_saved_game(save).texts(css("h2, .clock"))
-  tab = open_tab("/{daring_link.replace("=2.", "=3.")}")
+  tab = open_tab("/{usual_link.replace("=2.", "=3.")}")
   expect tab.is_visible(no_day) and tab.count(css("dialog")) == 0
-  expect tab.texts(css("h2, .clock")) == before and tab.stored(:local, "clapper") == save
+  expect tab.texts(css("h2, .clock")) == before and save_in(tab) == save
 }
 
-const cut_link: Text = "/{daring_link[..daring_link.size - 1]}"
+const cut_link: Text = "/{usual_link[..usual_link.size - 1]}"
 
 test "a cut link still says so a minute later, until a hop or until that's closed" with test_tabs {
   set_time_limit(120s)
   tab = open_blank_tab()
-  if each(false, true) { tab.store(:local, "clapper", daring_save) }
+  if each(false, true) { put_save(tab, usual_save) }
   if each(false, true) { tab.hide() }
   tab.visit(cut_link)
   wait(1m)
@@ -209,10 +202,10 @@ test "a cut link still says so a minute later, until a hop or until that's close
 test "however late a link's tab is looked at, it has its day, asks, or says that there's none"
     with test_tabs {
   set_time_limit(120s)
-  link = each(daring_link, "#", "#day=1.7", daring_link.replace("horn", "drum"))
-  save: Text? = each(none, some(daring_save), some(Text(at_the_inn)), some(Text("not a game")))
+  link = each(usual_link, "#", "#day=1.7", usual_link.replace("horn", "drum"))
+  save: Text? = each(none, some(usual_save), some(Text(at_the_inn)), some(Text("not a game")))
   tab = open_blank_tab()
-  tab.store(:local, "clapper", save)
+  put_save(tab, save)
 
   // It may be pasted into a page that's open.
   if save is not none and each(false, true) { tab.visit("/") }
@@ -220,9 +213,9 @@ test "however late a link's tab is looked at, it has its day, asks, or says that
   tab.visit("/{link}")
   wait(1h)
   tab.show()
-  expect tab.is_visible(no_day) == (link != daring_link)
-  if link == daring_link and save is some(text) and text != daring_save { tab.click("Start again") }
-  if link == daring_link { expect_usual_dawn(tab) }
+  expect tab.is_visible(no_day) == (link != usual_link)
+  if link == usual_link and save is some(text) and text != usual_save { tab.click("Start again") }
+  if link == usual_link { expect_usual_dawn(tab) }
 }
 
 test "only a move or another day in its own tab takes that message away"
@@ -233,7 +226,7 @@ test "only a move or another day in its own tab takes that message away"
     ("Lie still for an hour", false),
     ("New day, Start again", false),
     ("/#day=1.7.end, Start again", false),
-    ("/{daring_link}", false),
+    ("/{usual_link}", false),
     ("New day, Cancel", true),
     ("/#day=1.7.end, Cancel", true),
     ("/#day=1.7", true),
@@ -241,7 +234,7 @@ test "only a move or another day in its own tab takes that message away"
     ("Mute, Remember it, How to play, Back to the valley", true),
     (List.filled(4, "Copy a link to this day").join(", "), true),
   )
-  other = open_saved_game(daring_save)
+  other = open_saved_game(usual_save)
   tab = open_tab(cut_link)
   is_own = each(true, false)
   for step in steps.split_text(", ") {
@@ -270,7 +263,7 @@ test "a phone shows a link's dares without scrolling" with test_tabs {
     tab.scroll_by(css(".prologue"), 0.0, 600.0)
   }
 
-  tab.visit("/{daring_link}")
+  tab.visit("/{usual_link}")
   if has_own_day { tab.tap("Start again") }
   expect_usual_dawn(tab)
   expect_dares_first(tab)
@@ -288,12 +281,12 @@ fn copy_link(tab: BrowserTab) -> Text {
 
 test "copying a link changes nothing, and a friend plays the day from dawn and copies the same link"
     with test_tabs, Speaker = SilentSpeaker {} {
-  mine = open_saved_game(daring_save)
+  mine = open_saved_game(usual_save)
   at_dawn = copy_link(mine)
   follow(mine, ["Hop to the Forge", "One stroke on the water barrel"])
-  (screen, save) = (mine.screen(), mine.stored(:local, "clapper"))
+  (screen, save) = (mine.screen(), save_in(mine))
   link = copy_link(mine)
-  expect link == "/{daring_link}" and link == at_dawn
+  expect link == "/{usual_link}" and link == at_dawn
 
   friend = open_tab(link, browser: "friend")
   expect_usual_dawn(friend)
@@ -316,13 +309,13 @@ test "copying a link changes nothing, and a friend plays the day from dawn and c
     == ["You won 3 of 3 dares.", "Won by strike 2", "Won by strike 3", "Kept"]
   expect copy_link(friend) == link
 
-  expect mine.texts(css("#here, .clock")) == ["The Forge", "6:20 am"]
-  expect mine.texts(css(".dares .standing"))[2] == "Lost by strike 1"
-  expect mine.screen() == screen and mine.stored(:local, "clapper") == save
+  expect whereabouts(mine) == ["The Forge", "6:20 am"]
+  expect standings(mine)[2] == "Lost by strike 1"
+  expect mine.screen() == screen and save_in(mine) == save
 }
 
 test "copying a link lets a strike play on" with test_tabs, Speaker = SilentSpeaker {} {
-  tab = open_saved_game(daring_save)
+  tab = open_saved_game(usual_save)
   tab.click("Three strokes on the milk churn")
   _ = copy_link(tab)
   expect tab.count(css(".ripple")) == 3
@@ -331,28 +324,21 @@ test "copying a link lets a strike play on" with test_tabs, Speaker = SilentSpea
 test "a link to a day of version 1 opens as version 1" with test_tabs, Speaker = SilentSpeaker {} {
   mine = open_saved_game(at_the_inn)
   friend = open_tab(copy_link(mine), browser: "friend")
-  expect mine.stored(:local, "clapper") == at_the_inn
-  expect friend.texts(css("#here, .clock")) == ["The Ditch", "6:00 am"]
+  expect save_in(mine) == at_the_inn
+  expect whereabouts(friend) == ["The Ditch", "6:00 am"]
   expect friend.count(css(".dares")) == 0
-  expect friend.stored(:local, "clapper") == `{"version":1,"seed":1,"moves":[]}`
+  expect save_in(friend) == `{"version":1,"seed":1,"moves":[]}`
   expect friend.texts(css("#bell-chapel .note")) == ["E5", "D5", "D4", "C4"]
-  follow(friend, [
-    "Hop to the Inn",
-    "Three strokes on the copper pan",
-    "Hop to the Mill",
-    "One stroke on the mill wheel",
-    "Hop to the Drowned Chapel",
-    "One stroke on the chapel bell",
-  ])
+  make_moves(friend, way_to_ring_chapel)
   expect friend.is_visible("This is your bell.")
 }
 
 test "a link keeps the page's query, and takes the place of its fragment" with test_tabs {
   tab = open_blank_tab()
-  tab.store(:local, "clapper", daring_save)
+  put_save(tab, usual_save)
   tab.visit("/?game=clapper#here")
   link = copy_link(tab)
-  expect link == "/?game=clapper{daring_link}"
+  expect link == "/?game=clapper{usual_link}"
   friend = open_tab(link, browser: "friend")
   expect friend.address() == "/?game=clapper" and copy_link(friend) == link
 }
@@ -368,7 +354,7 @@ test "each of 200 new days has a short link, which gives a friend the same day" 
     friend.visit(link)
     if friend.count(css("dialog")) > 0 { friend.click("Start again") }
     expect friend.texts(shown) == mine.texts(shown) and mine.texts(shown).size == 23
-    expect friend.stored(:local, "clapper") == mine.stored(:local, "clapper")
+    expect save_in(friend) == save_in(mine)
     follow(mine, ["New day", "Start again"])
   }
 }

@@ -1,24 +1,21 @@
 // Several tabs share one kept day, and none may replace it unless the player gave up that very day.
 import random
 import test_tabs { BrowserTab, becomes_true, css, open_blank_tab, open_tab, wait }
-import ./helpers { daring_link, daring_save, follow, open_saved_game }
+import ./helpers {
+  follow, open_saved_game, other_link, put_save, save_in, save_text, spared, usual_link, usual_save,
+  whereabouts,
+}
+import ./rules/dares { usual_dares }
 import ./rules/day { dawn }
 import ./words/phrases { clock_time }
 
 with test_tabs
 
-const other_link = "#day=1.987656102.end"
-const spared = "Another tab has just changed your kept day, so it hasn't been forgotten."
-
-fn save_in(tab: BrowserTab) -> Text? { tab.stored(:local, "clapper") }
-
-fn whereabouts(tab: BrowserTab) -> List<Text> { tab.texts(css("#here, .clock")) }
-
 // It's at the Forge in the usual day, which there was no room for. There's room now.
 fn open_unsaved_day() -> BrowserTab {
   tab = open_blank_tab()
   tab.set_storage_full(true)
-  tab.visit("/{daring_link}")
+  tab.visit("/{usual_link}")
   tab.click("Hop to the Forge")
   tab.set_storage_full(false)
   tab
@@ -56,17 +53,17 @@ test "a save that's spared keeps its very text, even if it can't be read, and is
     ("not a game", "Your kept day can't be read."),
   )
   tab = open_unsaved_day()
-  tab.store(:local, "clapper", save, is_heard: each(true, false))
+  put_save(tab, save, is_heard: each(true, false))
   follow(tab, ["New day", "Start again"])
   expect save_in(tab) == save and tab.texts(css(":is(.here, .lost-day) h2")) == [heading]
 
-  tab.store(:local, "clapper", daring_save)
+  put_save(tab, usual_save)
   tab.click("Hop to the Inn")
-  expect save_in(tab) == daring_save.replace("[]", `[{"walk":"inn"}]`)
+  expect save_in(tab) == usual_save.replace("[]", `[{"walk":"inn"}]`)
 }
 
 test "a tab that's alone can give up a day that it saved only part of" {
-  tab = open_tab("/{daring_link}")
+  tab = open_tab("/{usual_link}")
   tab.click("Hop to the Inn")
   tab.set_storage_full(true)
   tab.click("Hop to the Ditch")
@@ -74,11 +71,11 @@ test "a tab that's alone can give up a day that it saved only part of" {
   tab.click("New day")
   tab.click("Start again")
   expect not tab.is_visible(spared) and whereabouts(tab) == ["The Ditch", "6:00 am"]
-  expect save_in(tab) is some(save) and save.ends_with(`"moves":[]}`) and save != daring_save
+  expect save_in(tab) is some(save) and save.ends_with(`"moves":[]}`) and save != usual_save
 }
 
 test "a yes gives up a day that another tab has kept no more of than this one has shown" {
-  (first, second) = (open_unsaved_day(), open_tab("/{daring_link}"))
+  (first, second) = (open_unsaved_day(), open_tab("/{usual_link}"))
   if each(false, true) { second.click("Hop to the Forge") }
   ask_for_another_day(first, true)
   first.click("Start again")
@@ -90,22 +87,22 @@ test "a yes gives up a day that another tab has kept no more of than this one ha
 test "a link's day that's saved over as it opens is asked about, whatever replaced it" {
   set_time_limit(120s)
   rival = each(
-    daring_save.replace(`"seed":1`, `"seed":2`),
-    daring_save.replace("marta_funeral", "marta_wedding"),
+    save_text(2, [], dares: usual_dares),
+    usual_save.replace("marta_funeral", "marta_wedding"),
     `{"version":1,"seed":987656102,"moves":[]}`,
   )
-  tab = open_tab("/{daring_link}")
+  tab = open_tab("/{usual_link}")
   wait(each(0s, 900ms))
-  tab.store(:local, "clapper", rival, is_heard: each(true, false))
+  put_save(tab, rival, is_heard: each(true, false))
   expect becomes_true(2s, () => tab.is_visible("Give up on this day?")) and save_in(tab) == rival
 
-  (answer, save) = each(("Start again", daring_save), ("Cancel", rival))
+  (answer, save) = each(("Start again", usual_save), ("Cancel", rival))
   follow(tab, [answer])
   expect save_in(tab) == save and tab.count(css("dialog")) == 0 and tab.address() == "/"
 }
 
 test "a link's day isn't asked about again once it's been played on, or given up" {
-  (first, second) = (open_tab("/{daring_link}"), open_tab("/"))
+  (first, second) = (open_tab("/{usual_link}"), open_tab("/"))
   (tab, delay, buttons) = each(
     (second, 0s, "Hop to the Inn, Hop to the Forge"),
     (second, 0s, "Hop to the Inn, New day, Start again"),
@@ -150,7 +147,7 @@ test "however two tabs take turns, a kept day is lost only to one that has shown
   var rng = random.new(each(-1..7))
 
   // The witness saves nothing, so it always shows the kept day.
-  witness = open_saved_game(daring_save)
+  witness = open_saved_game(usual_save)
   tabs = [open_tab("/"), open_tab("/")]
   var shown: List<List<Sight>> = [[], []]
   for turn in 0..20 {

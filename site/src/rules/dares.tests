@@ -1,5 +1,5 @@
 import ./casting { cast_bells }
-import ./day { Move, play_all }
+import ./day { Move, play_all, way_home }
 import ./model { Model, Outcome, model_after, wander }
 
 // Most tests use these.
@@ -42,12 +42,8 @@ test "a secret is lost however briefly it's believed" {
 }
 
 test "the clapper's own bell can lose the secret" {
-  moves: List<Move> = [
-    :walk(:inn), :strike(:copper_pan, 3), :walk(:mill), :strike(:wheel, 1), :walk(:chapel),
-    :strike(:chapel_bell, 1), :stay_for_good,
-  ]
-  expect standings(moves) == [:not_won, :not_won, :kept]
-  expect standings(moves, dares: Dares { ..usual_dares, secret: :hob_dinner })[2]
+  expect standings(way_home) == [:not_won, :not_won, :kept]
+  expect standings(way_home, dares: Dares { ..usual_dares, secret: :hob_dinner })[2]
     == :lost(Disturbance { strike: 3, wave: 0, signal: :hob_dinner })
 }
 

@@ -43,6 +43,15 @@ fn route_within(day: Day, goal: Stop, limit: Int) -> List<Move>? {
   none
 }
 
+// This leads from the Ditch to the chapel and rings its bell, once the valley is quiet.
+pub const way_to_ring_chapel: List<Move> = [
+  :walk(:inn), :strike(:copper_pan, 3), :walk(:mill), :strike(:wheel, 1), :walk(:chapel),
+  :strike(:chapel_bell, 1),
+]
+
+// With seed 1, the chapel is home.
+pub const way_home: List<Move> = way_to_ring_chapel + [:stay_for_good]
+
 const to_pasture: List<Move> = [:walk(:forge), :strike(:anvil, 3), :walk(:pasture)]
 const to_mill: List<Move> = [:walk(:inn), :strike(:copper_pan, 4), :walk(:mill)]
 

@@ -1,28 +1,21 @@
-import json
 import test_tabs { BrowserTab, css, open_blank_tab, open_tab, wait }
 import ../audio/speaker { Speaker }
 import ../helpers {
-  SilentSpeaker, daring_link, daring_save, expect_dares_first, follow, open_known_game, open_phone,
-  open_saved_game,
+  SilentSpeaker, expect_dares_first, follow, make_moves, open_day, open_known_game, open_phone,
+  open_saved_game, save_in, standings, usual_challenges, usual_link, usual_save,
 }
 import ../links { Dawn }
 import ../rules/casting { cast_bells }
+import ../rules/dares { usual_dares }
+import ../rules/day { way_home }
 import ../rules/drawing { Deck, wordiest_dares }
 import ../rules/model { wander }
 
 with test_tabs, Speaker = SilentSpeaker {}
 
-fn standings(tab: BrowserTab) -> List<Text> { tab.texts(css(".dares .standing")) }
-
-const usual_challenges: List<Text> = [
-  "Have Wren expect a wolf, Bram a fire and Osk a flood, all at once.",
-  "Have Bram take Tam's horn for dinner.",
-  "Never let Marta expect a funeral.",
-]
-
 test "three dares are shown from dawn, and are explained" {
   expect standings(open_tab("/")) == ["Open", "Open", "Open"]
-  tab = open_saved_game(daring_save)
+  tab = open_saved_game(usual_save)
   expect tab.texts(css(".dares .challenge")) == usual_challenges
   expect tab.count(css(".so-far")) == 0
   tab.click("How to play")
@@ -32,7 +25,7 @@ test "three dares are shown from dawn, and are explained" {
 test "a day of version 1 shows no dares" { expect open_known_game().count(css(".dares")) == 0 }
 
 test "a muddle is won only if its first errand outlasts the strike, and then stays won" {
-  tab = open_saved_game(daring_save)
+  tab = open_saved_game(usual_save)
   follow(tab, ["Four strokes on the horseshoe"])
   expect tab.texts(css(".so-far")) == ["So far: Wren until 7:10 am."]
   follow(tab, ["Hop to the Forge", "Hop to the Ditch", "Hop to the Forge"])
@@ -50,7 +43,7 @@ test "a muddle is won only if its first errand outlasts the strike, and then sta
 }
 
 test "a muddle that was under way for a moment is open, and shows who's left" {
-  tab = open_saved_game(daring_save)
+  tab = open_saved_game(usual_save)
   follow(tab, [
     "Hop to the Inn",
     "Two strokes on the soup pot",
@@ -63,7 +56,7 @@ test "a muddle that was under way for a moment is open, and shows who's left" {
 
 test "a rumor isn't won by a renewal" {
   tab = open_saved_game(
-    daring_save.replace("horn", "whistle").replace("bram_dinner", "marta_wedding")
+    usual_save.replace("horn", "whistle").replace("bram_dinner", "marta_wedding")
   )
   expect tab.is_visible("Have Marta take Wren's whistle for a wedding.")
   follow(tab, ["Four strokes on the milk churn", "Four strokes on the horseshoe"])
@@ -73,7 +66,7 @@ test "a rumor isn't won by a renewal" {
 }
 
 test "a lost secret names the alarms that lost it" {
-  tab = open_saved_game(daring_save.replace("marta_funeral", "marta_wedding"))
+  tab = open_saved_game(usual_save.replace("marta_funeral", "marta_wedding"))
   follow(tab, ["Four strokes on the horseshoe"])
   expect standings(tab)[2] == "Lost by strike 1, by way of Wren's whistle"
   follow(tab, ["Lie still for an hour", "Four strokes on the milk churn"])
@@ -91,7 +84,7 @@ fn expect_ending(tab: BrowserTab, expected: [Text], won: Int) {
 }
 
 test "a day that wins all three says so in its ending and its tale" {
-  tab = open_saved_game(daring_save)
+  tab = open_saved_game(usual_save)
   follow(tab, [
     "Four strokes on the horseshoe",
     "Hop to the Forge",
@@ -112,34 +105,22 @@ test "a day that wins all three says so in its ending and its tale" {
   expect_ending(tab, ["Won by strike 2", "Won by strike 4", "Kept"], 3)
 }
 
-fn go_straight_home(tab: BrowserTab) {
-  follow(tab, [
-    "Hop to the Inn",
-    "Three strokes on the copper pan",
-    "Hop to the Mill",
-    "One stroke on the mill wheel",
-    "Hop to the Drowned Chapel",
-    "One stroke on the chapel bell",
-    "Stay for good",
-  ])
-}
-
 test "staying for good keeps an open secret, and ends the other dares" {
-  tab = open_saved_game(daring_save)
-  go_straight_home(tab)
+  tab = open_saved_game(usual_save)
+  make_moves(tab, way_home)
   expect_ending(tab, ["Not won", "Not won", "Kept"], 1)
 }
 
 test "a lost secret stays lost in the ending, and doesn't count" {
-  tab = open_saved_game(daring_save)
+  tab = open_saved_game(usual_save)
   follow(tab, ["One stroke on the milk churn"])
-  go_straight_home(tab)
+  make_moves(tab, way_home)
   expect_ending(tab, ["Not won", "Not won", "Lost by strike 1"], 0)
 }
 
 test "an ending of version 1 says nothing of dares" {
   tab = open_known_game()
-  go_straight_home(tab)
+  make_moves(tab, way_home)
   tab.click("Copy the tale")
   expect not tab.screen().contains("dare") and tab.copied()?.contains("dare") == false
   expect not tab.is_visible("Show me how")
@@ -147,12 +128,12 @@ test "an ending of version 1 says nothing of dares" {
 
 // Notes the moves of "Show me how", tries the day again and makes them.
 fn expect_way_to_win(tab: BrowserTab) {
-  (ending, save) = (tab.screen(), tab.stored(:local, "clapper"))
+  (ending, save) = (tab.screen(), save_in(tab))
   tab.click("Show me how")
   moves = tab.texts(css(".way li"))
   expect moves.size <= 40 and moves.last() == "Stay for good"
   tab.click("Show me how")
-  expect tab.screen() == ending and tab.stored(:local, "clapper") == save
+  expect tab.screen() == ending and save_in(tab) == save
 
   follow(tab, ["Try this day again", "Start again"])
   for move in moves {
@@ -165,10 +146,8 @@ fn expect_way_to_win(tab: BrowserTab) {
 
 test "the moves of Show me how win all three, and it changes nothing" {
   set_time_limit(120s)
-  tab = open_saved_game(
-    daring_save.replace("marta_funeral", each("marta_funeral", "marta_wedding"))
-  )
-  go_straight_home(tab)
+  tab = open_saved_game(usual_save.replace("marta_funeral", each("marta_funeral", "marta_wedding")))
+  make_moves(tab, way_home)
   expect_way_to_win(tab)
 }
 
@@ -177,19 +156,16 @@ test "Show me how wins drawn dares, and leads to each day's own bell" {
 
   // Each of these seeds wanders home to a different bell.
   seed = each(24, 19, 13, 10, 0)
-  dares = json.encode(Deck().draw(seed, none))
-  moves = json.encode(wander(cast_bells(seed), seed, 200))
-  expect_way_to_win(
-    open_saved_game("\{\"version\":2,\"seed\":{seed},\"dares\":{dares},\"moves\":{moves}\}")
-  )
+  moves = wander(cast_bells(seed), seed, 200)
+  expect_way_to_win(open_day(seed, moves, dares: Deck().draw(seed, none)))
 }
 
 test "Show me how lists nothing for an altered save that it can't win" {
   set_time_limit(120s)
 
   // Old Ives comes down only for Tam's horn, and seed 19's bell is his.
-  save = daring_save.replace(`"seed":1`, `"seed":19`).replace("marta_funeral", "quill_storm")
-  tab = open_saved_game(save.replace("[]", json.encode(wander(cast_bells(19), 19, 200))))
+  dares = Dares { ..usual_dares, secret: :quill_storm }
+  tab = open_day(19, wander(cast_bells(19), 19, 200), dares: dares)
   tab.click("Show me how")
   expect tab.count(css(".way")) == 0 and tab.has_text(css(".aside"), "No way to win all three")
 }
@@ -197,7 +173,7 @@ test "Show me how lists nothing for an altered save that it can't win" {
 test "a phone shows even wordy dares before the strike buttons, until the first move" {
   set_time_limit(120s)
   tab = open_phone(
-    daring_save
+    usual_save
       .replace(`"wren_wolf","bram_fire","osk_flood"`, `"quill_storm","ives_flood","agnes_wedding"`)
       .replace(`"horn","errand":"bram_dinner"`, `"whistle","errand":"marta_wedding"`)
   )
@@ -208,14 +184,14 @@ test "a phone shows even wordy dares before the strike buttons, until the first 
 
 test "a phone shows the dares again whenever it's back at dawn" {
   set_time_limit(120s)
-  tab = open_phone(daring_save)
+  tab = open_phone(usual_save)
   (is_home, button) = each(
     (false, "Try this day again"),
     (false, "New day"),
     (true, "Try this day again"),
     (true, "Get lost again"),
   )
-  if is_home { go_straight_home(tab) } else { follow(tab, ["Lie still for an hour"]) }
+  if is_home { make_moves(tab, way_home) } else { follow(tab, ["Lie still for an hour"]) }
   tab.scroll_by(css(".panel"), 0.0, each(0.0, 300.0))
   tab.tap(button)
   tab.tap("Start again")
@@ -223,13 +199,13 @@ test "a phone shows the dares again whenever it's back at dawn" {
 }
 
 test "a phone shows the dares if a day is tried again before its first move" {
-  tab = open_phone(daring_save)
+  tab = open_phone(usual_save)
   follow(tab, ["Try this day again", "Start again"])
   expect_dares_first(tab)
 }
 
 test "a short, wide window has the dares beside the choices, and they follow a change of size" {
-  tab = open_saved_game(daring_save)
+  tab = open_saved_game(usual_save)
   tab.resize(1440, 700)
   things = tab.bounding_box(css(".things"))
   expect tab.bounding_box(css(".dares")).x > things.x + things.width
@@ -238,7 +214,7 @@ test "a short, wide window has the dares beside the choices, and they follow a c
 }
 
 test "a laptop has the dares before the strike buttons at dawn, and then after the roads" {
-  tab = open_saved_game(daring_save)
+  tab = open_saved_game(usual_save)
   expect tab.texts(css(".dares, .things"))[0].contains("Never let")
   tab.click(each("One stroke on the horseshoe", "Hop to the Inn", "Lie still for an hour"))
   expect tab.bounding_box(css(".dares")).y > tab.bounding_box(css(".roads")).y
@@ -262,7 +238,7 @@ test "a laptop shows a link's dares, the opening words and the churn without scr
   (width, height) = each((1024, 700), (1280, 720), (1440, 790), (1920, 950))
   tab = open_blank_tab()
   tab.resize(width, height)
-  tab.visit("/{daring_link}")
+  tab.visit("/{usual_link}")
   expect_dawn_in_view(tab, height)
   for button in ["Try this day again", "New day"] {
     follow(tab, ["One stroke on the milk churn", "Lie still for an hour", button, "Start again"])
@@ -300,7 +276,7 @@ test "however a laptop's day begins, and wherever it was scrolled to, its dares 
     :at_dawn => {}
     :under_way =>
       follow(tab, List.filled(3, "Three strokes on the milk churn") + ["Earlier strikes"])
-    :home => go_straight_home(tab)
+    :home => make_moves(tab, way_home)
   }
 
   // This scrolls to the foot of the panel, and leaves the focus there.

@@ -1,11 +1,11 @@
-import json
 import test_tabs { BrowserTab, becomes_true, css, open_tab, wait }
 import ../audio/speaker { Speaker }
 import ../helpers {
-  SilentSpeaker, daring_link, follow, is_drawn_at, open_known_game, open_saved_game,
+  SilentSpeaker, follow, is_drawn_at, open_day, open_known_game, save_in, standings, usual_link,
+  whereabouts,
 }
 import ../rules/casting { cast_bells }
-import ../rules/day { Move, play_all }
+import ../rules/day { Move, play_all, way_home }
 import ../rules/model { model_after, wander }
 import ../rules/notes { Note }
 import ../rules/things { Timbre }
@@ -72,10 +72,6 @@ test "the ending adds up the day, outlasts a reload, and can be copied" {
   for line in tab.texts(css(".epilogue, .chapter p, .chapter small")) {
     expect copied.contains(line)
   }
-}
-
-fn open_day(seed: Int, moves: List<Move>) -> BrowserTab {
-  open_saved_game("\{\"seed\":{seed},\"moves\":{json.encode(moves)}\}")
 }
 
 // Each of these seeds wanders home to a different bell.
@@ -171,26 +167,20 @@ test "a clapper that's home stays there, until it gets lost again" {
   tab.click(css("#stop-mill"))
   expect tab.is_visible("Home") and tab.count(css(".stop.near")) == 0
   follow(tab, ["Get lost again", "Start again"])
-  expect tab.texts(css("#here, .clock")) == ["The Ditch", "6:00 am"]
+  expect whereabouts(tab) == ["The Ditch", "6:00 am"]
 }
 
 test "an ending is only forgotten after asking" {
   tab = go_home()
-  save = tab.stored(:local, "clapper")
+  save = save_in(tab)
   tab.click(each("Get lost again", "New day", "Try this day again"))
-  expect tab.stored(:local, "clapper") == save
+  expect save_in(tab) == save
   tab.click("Cancel")
   tab.reload()
   expect tab.is_visible("Home") and tab.count(css(".chapter")) == 5
 }
 
 const dinner_call = Move.strike(:horseshoe, 2)
-
-// This leads home from the Ditch, once the valley is quiet.
-const way_home: List<Move> = [
-  :walk(:inn), :strike(:copper_pan, 3), :walk(:mill), :strike(:wheel, 1), :walk(:chapel),
-  :strike(:chapel_bell, 1), :stay_for_good,
-]
 
 // It has three calls to dinner from 6:00 am, and ends at 11:30 pm.
 fn open_late_ending() -> BrowserTab {
@@ -232,7 +222,7 @@ fn blames_for(tab: BrowserTab, strike: Int, words: Str) -> List<Text> {
 }
 
 test "an alarm that only renews its own strike's errand isn't said to have begun it" {
-  tab = open_tab("/{daring_link.replace("horn.bram_dinner", "whistle.marta_wedding")}")
+  tab = open_tab("/{usual_link.replace("horn.bram_dinner", "whistle.marta_wedding")}")
   follow(tab, [
     "Hop to the Forge",
     "Five strokes on the anvil",
@@ -260,7 +250,7 @@ test "an alarm that only renews its own strike's errand isn't said to have begun
 }
 
 test "the earlier strikes tell of such a renewal too, with all of its alarms" {
-  tab = open_tab("/{daring_link}")
+  tab = open_tab("/{usual_link}")
   barrel = "One stroke on the water barrel"
   follow(tab, ["Hop to the Forge", barrel, barrel, "Earlier strikes"])
   expect blames_for(tab, 1, "Bram took it for dinner") == ["Begun by strike 1"]
@@ -268,7 +258,7 @@ test "the earlier strikes tell of such a renewal too, with all of its alarms" {
     == ["Begun by strike 1, renewed by way of Tam's horn and Marta's gong"]
   expect blames_for(tab, 1, "Osk took Marta's gong for a flood")
     == ["Begun by strike 1, by way of Tam's horn and Marta's gong"]
-  expect tab.texts(css(".dares .standing"))[1..] == ["Open", "Lost by strike 1"]
+  expect standings(tab)[1..] == ["Open", "Lost by strike 1"]
 }
 
 test "an errand that was interrupted, or ran out, begins afresh" {
@@ -315,17 +305,11 @@ test "at any hour, a strike replays under the sky that it was struck under" {
     for _ in 0..3 { tab.click("Lie still for an hour") }
   }
 
-  for (stop, strike) in [
-    ("Inn", "Three strokes on the copper pan"),
-    ("Mill", "One stroke on the mill wheel"),
-    ("Drowned Chapel", "One stroke on the chapel bell"),
-  ] {
-    tab.click("Hop to the {stop}")
-    skies.push(sky(tab))
-    tab.click(strike)
+  for move in way_home {
+    if move is :strike(_, _) { skies.push(sky(tab)) }
+    tab.click(move_in_words(move))
   }
 
-  tab.click("Stay for good")
   at_the_end = sky(tab)
   tab.click("Replay the day")
   for i, expected in skies {

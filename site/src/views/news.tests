@@ -1,8 +1,7 @@
-import json
 import test_tabs { BrowserTab, css, wait }
 import ../audio/speaker { Speaker }
 import ../helpers {
-  SilentSpeaker, daring_save, follow, open_known_game, open_phone, open_saved_game,
+  SilentSpeaker, follow, open_day, open_known_game, open_phone, open_saved_game, usual_save,
 }
 import ../rules/casting { cast_bells }
 import ../rules/model { wander }
@@ -36,7 +35,7 @@ test "the earlier strikes can be opened during the day, and keep up with it" {
 test "a long day's earlier strikes are in the very words of its ending" {
   set_time_limit(120s)
   moves = wander(cast_bells(13), 13, 200)
-  tab = open_saved_game("\{\"seed\":13,\"moves\":{json.encode(moves[..moves.size - 1])}\}")
+  tab = open_day(13, moves[..moves.size - 1])
   tab.click("Earlier strikes")
   earlier = tab.texts(css(chapter_lines))
   tab.click("Stay for good")
@@ -45,7 +44,7 @@ test "a long day's earlier strikes are in the very words of its ending" {
 }
 
 test "a strike's news has the dares that it settled, and no others" {
-  tab = open_saved_game(daring_save)
+  tab = open_saved_game(usual_save)
   follow(tab, ["Four strokes on the horseshoe", "Hop to the Forge"])
   expect tab.count(css(".settled")) == 0
   follow(tab, ["Five strokes on the water barrel"])
@@ -63,7 +62,7 @@ fn expect_upshot_in_view(tab: BrowserTab) {
 
 test "a phone shows a strike's clue and a lost secret without scrolling" {
   set_time_limit(120s)
-  tab = open_phone(daring_save)
+  tab = open_phone(usual_save)
   tab.tap("Hop to the Forge")
   tab.tap("One stroke on the water barrel")
   for _ in 0..2 {
@@ -76,7 +75,7 @@ test "a phone shows a strike's clue and a lost secret without scrolling" {
 
 test "a phone shows all three dares if one strike settles them" {
   set_time_limit(120s)
-  save = daring_save.replace(`"horn","errand":"bram_dinner"`, `"gong","errand":"osk_flood"`)
+  save = usual_save.replace(`"horn","errand":"bram_dinner"`, `"gong","errand":"osk_flood"`)
   tab = open_phone(save.replace("marta_funeral", "quill_storm"))
   for button in [
     "Four strokes on the horseshoe",
@@ -92,7 +91,7 @@ test "a phone shows all three dares if one strike settles them" {
 
 test "a phone shows the clue at every stop on the way home, and each button can be reached" {
   set_time_limit(120s)
-  tab = open_phone(daring_save)
+  tab = open_phone(usual_save)
   for move in winning_moves {
     tab.tap(move_in_words(move))
     if move is :strike(_, _) { expect_upshot_in_view(tab) }
