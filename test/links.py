@@ -23,6 +23,16 @@ USUAL_DAY = {
     },
     "moves": [],
 }
+WAY_HOME = [
+    {"walk": "inn"},
+    {"strike": ["copper_pan", 3]},
+    {"walk": "mill"},
+    {"strike": ["wheel", 1]},
+    {"walk": "chapel"},
+    {"strike": ["chapel_bell", 1]},
+    "stay_for_good",
+]
+COPY_LINK = "Copy a link to this day"
 
 VISITOR = """
 async function until(find) {
@@ -37,18 +47,18 @@ async function until(find) {
 const button = (label) =>
   until(() => [...document.querySelectorAll("button")].find((one) => one.textContent === label));
 
-window.copyLink = async (isAllowed) => {
-  let link = null;
+window.copyWith = async (label, isAllowed) => {
+  let copied = null;
   navigator.clipboard.writeText = async (text) => {
     if (!isAllowed) throw new DOMException("Refused", "NotAllowedError");
-    link = text;
+    copied = text;
   };
   document.execCommand = () => false;
-  (await button("Copy a link to this day")).click();
+  (await button(label)).click();
   const toast = await until(() => document.querySelector(".toast"));
   const words = [...toast.childNodes].filter((part) => part.nodeName !== "BUTTON");
   const notice = words.map((part) => part.textContent).join("");
-  return { link, notice, save: JSON.parse(localStorage.clapper) };
+  return { copied, notice, save: JSON.parse(localStorage.clapper) };
 };
 
 window.look = async () => {
@@ -71,20 +81,24 @@ class Links(unittest.TestCase):
             with self.subTest(path):
                 page = site.address + path
                 played = USUAL_DAY | {"moves": [{"walk": "inn"}]}
-                mine = site.evaluate(played, VISITOR, "copyLink(true)", page)
+                mine = site.evaluate(played, VISITOR, f"copyWith({COPY_LINK!r}, true)", page)
                 self.assertEqual((mine["notice"], mine["save"]), ("The link is copied.", played))
-                self.assertTrue(mine["link"].startswith(page + "#"), mine["link"])
+                self.assertTrue(mine["copied"].startswith(page + "#"), mine["copied"])
 
-                friend = site.evaluate(None, VISITOR, "look()", mine["link"])
+                friend = site.evaluate(None, VISITOR, "look()", mine["copied"])
                 self.assertEqual(
                     friend, {"address": page, "save": USUAL_DAY, "pictures": [200, 200]}
                 )
 
     def test_the_page_says_if_the_browser_will_not_copy(self):
-        mine = site.evaluate(USUAL_DAY, VISITOR, "copyLink(false)", site.address + FOLDER)
-        self.assertEqual(
-            mine, {"link": None, "notice": "This browser wouldn't copy it.", "save": USUAL_DAY}
-        )
+        at_home = USUAL_DAY | {"moves": WAY_HOME}
+        for save, label in [(USUAL_DAY, COPY_LINK), (at_home, "Copy the tale")]:
+            with self.subTest(label):
+                steps = f"copyWith({label!r}, false)"
+                mine = site.evaluate(save, VISITOR, steps, site.address + FOLDER)
+                self.assertEqual(
+                    mine, {"copied": None, "notice": "This browser wouldn't copy it.", "save": save}
+                )
 
 
 if __name__ == "__main__":

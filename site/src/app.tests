@@ -2,7 +2,8 @@ import sim { always }
 import test_tabs { BrowserTab, css, in_row, open_blank_tab, open_tab, wait }
 import ./audio/speaker { Cue }
 import ./helpers {
-  SilentSpeaker, follow, is_drawn_at, open_day, open_known_game, open_saved_game, whereabouts,
+  SilentSpeaker, follow, is_drawn_at, open_day, open_known_game, open_saved_game, usual_link,
+  whereabouts,
 }
 import ./rules/casting { cast_bells }
 import ./rules/model { Model, wander }
@@ -245,6 +246,23 @@ test "a villager's card says what they'd make of each sound" {
     "The milk churn rings at E4, and would reach Marta.",
     "The horseshoe rings at E5, but wouldn't reach Marta.",
   ]
+}
+
+test "the clock, the roads and a card name the day for a time after midnight"
+    with Speaker = SilentSpeaker {} {
+  tab = open_tab("/{usual_link}")
+  for _ in 0..17 { tab.click("Lie still for an hour") }
+  tab.click("One stroke on the horseshoe")
+  expect whereabouts(tab) == ["The Ditch", "11:10 pm"]
+  expect tab.is_visible("Goose Lane is open until 12:10 am on day 2.")
+  wait(20s)
+  tab.press_in("Wren the goose girl", "enter")
+  expect tab.texts(css(".belief")) == ["Is busy with dinner until 12:10 am on day 2."]
+
+  follow(tab, ["Close", "Lie still for an hour"])
+  expect whereabouts(tab) == ["The Ditch", "12:10 am on day 2"]
+  tab.press_in("Wren the goose girl", "enter")
+  expect tab.texts(css(".belief")) == ["Suspects nothing."]
 }
 
 test "remembering, listening and imagining disturb nobody" with Speaker = SilentSpeaker {} {

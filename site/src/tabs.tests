@@ -1,9 +1,10 @@
 // Several tabs share one kept day, and none may replace it unless the player gave up that very day.
 import random
 import test_tabs { BrowserTab, becomes_true, css, open_blank_tab, open_tab, wait }
+import ./audio/speaker { Speaker }
 import ./helpers {
-  follow, open_saved_game, other_link, put_save, save_in, save_text, spared, usual_link, usual_save,
-  whereabouts,
+  SilentSpeaker, follow, open_saved_game, other_link, put_save, save_in, save_text, spared,
+  usual_challenges, usual_link, usual_save, whereabouts,
 }
 import ./rules/dares { usual_dares }
 import ./rules/day { dawn }
@@ -23,6 +24,51 @@ fn open_unsaved_day() -> BrowserTab {
 
 fn ask_for_another_day(tab: BrowserTab, is_by_link: Bool) {
   if is_by_link { tab.visit("/{other_link}") } else { tab.click("New day") }
+}
+
+test "a day that there was no room for is saved whole by the first move that finds room" {
+  tab = open_unsaved_day()
+  expect save_in(tab) is none
+  tab.click("Hop to the Inn")
+  expect save_in(tab) == usual_save.replace("[]", `[{"walk":"forge"},{"walk":"inn"}]`)
+  tab.reload()
+  expect whereabouts(tab) == ["The Inn", "6:20 am"]
+}
+
+test "a tab that couldn't save tries its own day again, and leaves another tab's day alone" {
+  (first, second) = (open_unsaved_day(), open_tab("/{other_link}"))
+  second.click("Hop to the Inn")
+  save = `{"version":1,"seed":987656102,"moves":[{"walk":"inn"}]}`
+
+  first.click("Try this day again")
+  first.click("Start again")
+  expect whereabouts(first) == ["The Ditch", "6:00 am"]
+  expect first.texts(css(".challenge")) == usual_challenges
+  expect not first.screen().contains("Another tab") and save_in(first) == save
+  first.click("Hop to the Forge")
+  expect whereabouts(first) == ["The Forge", "6:10 am"] and save_in(first) == save
+}
+
+test "a strike plays out only in its own tab, until another moves, and Mute is shared"
+    with Speaker = SilentSpeaker {} {
+  (first, second) = (open_saved_game(usual_save), open_tab("/"))
+  first.click("Three strokes on the milk churn")
+  expect first.count(css(".ripple")) == 3 and Speaker.play.calls.size == 1
+  expect second.count(css(".thought")) == 3 and second.count(css(".ripple")) == 0
+
+  wait(900ms)
+  second.click("Hop to the Inn")
+  expect first.count(css(".thought")) == 3 and first.count(css(".ripple")) == 0
+  expect whereabouts(first) == ["The Inn", "6:20 am"]
+
+  // Marta's gong would have sounded by now.
+  wait(20s)
+  expect Speaker.play.calls.size == 1
+
+  second.click("Mute")
+  expect first.attribute("Mute", "aria-pressed") == "true"
+  follow(first, ["One stroke on the soup pot"])
+  expect whereabouts(first) == ["The Inn", "6:30 am"] and Speaker.play.calls.size == 1
 }
 
 test "a yes in a tab that couldn't save spares another tab's day, and then shows it" {

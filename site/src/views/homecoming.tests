@@ -1,8 +1,8 @@
 import test_tabs { BrowserTab, becomes_true, css, open_tab, wait }
 import ../audio/speaker { Speaker }
 import ../helpers {
-  SilentSpeaker, follow, is_drawn_at, open_day, open_known_game, save_in, standings, usual_link,
-  whereabouts,
+  SilentSpeaker, follow, is_drawn_at, open_day, open_known_game, save_in, spared, standings,
+  usual_link, whereabouts,
 }
 import ../rules/casting { cast_bells }
 import ../rules/day { Move, play_all, way_home }
@@ -72,6 +72,36 @@ test "the ending adds up the day, outlasts a reload, and can be copied" {
   for line in tab.texts(css(".epilogue, .chapter p, .chapter small")) {
     expect copied.contains(line)
   }
+}
+
+test "a day that spares nobody sounds its chord once more, sums itself up and can be copied" {
+  tab = open_tab("/{usual_link}")
+  follow(tab, [
+    "Hop to the Forge",
+    "One stroke on the water barrel",
+    "Three strokes on the anvil",
+    "Hop to the Pasture",
+    "One stroke on the shears",
+    "Hop to the Quarry",
+    "One stroke on the crowbar",
+    "Three strokes on the ringing stone",
+    "Hop to the Mill",
+    "Hop to the Drowned Chapel",
+    "One stroke on the chapel bell",
+  ])
+  expect tab.texts(css(".clue")) == ["Every note is yours. This is the chord."]
+  played = Speaker.play.calls.size
+  follow(tab, ["Stay for good"])
+  expect Speaker.play.calls[played..].map(call => call.args.cue.notes) == [[:c4, :d4, :d5, :e5]]
+  expect tab.texts(css(".epilogue")) == [
+    "At 7:50 am the chapel bell had its tongue back, and the valley had some explaining to do.",
+    "There were reports of 9 dinners, 2 weddings, 3 floods, 1 fire, 3 wolves, 2 storms and "
+      + "3 funerals. It was all you. Nobody was spared.",
+  ]
+
+  // test/links.py has a browser that refuses.
+  tab.click("Copy the tale")
+  expect tab.is_visible("The tale is copied.")
 }
 
 // Each of these seeds wanders home to a different bell.
