@@ -1,10 +1,9 @@
 // The game that's being played, which the browser keeps.
 import browser { window }
-import json { Json }
 import storage
 import widgets/dialog
 import widgets/toasts
-import ./links { Address, Dawn, is_link, is_playable, link_reads_back, read_link, split_address }
+import ./links { Address, is_link, link_to, read_link, split_address }
 import ./playback
 import ./rules/casting { cast_bells }
 import ./rules/clues { Clues }
@@ -12,17 +11,10 @@ import ./rules/dares { Dares }
 import ./rules/day { Move, play_all }
 import ./rules/drawing { Deck }
 import ./rules/valley { Stop, road_between }
+import ./saves { SavedGame, read_save, rules_version }
 import ./words/phrases { capitalized }
 
 const save_key = "clapper"
-
-// A change to what a seed and its moves mean needs a new version.
-const rules_version = 2
-
-// The day is worked out afresh from these, so a saved game can't hold what the rules forbid.
-// `version` is that of the rules that the day was begun under, and version 1 had no dares.
-data SavedGame { version: Int = 1, seed: Int, dares: Dares? = none, moves: List<Move> = [] }
-SavedGame is Json
 
 // This is worked out when it's first needed, and kept for later days.
 live deck = Deck()
@@ -32,55 +24,6 @@ fn new_seed() -> Int { Random.below(1_000_000_000) }
 // The dares have a seed of their own, so they say nothing about the bells.
 fn new_game(seed: Int, last: Dares?) -> SavedGame {
   SavedGame { version: rules_version, seed, dares: @deck.draw(new_seed(), last) }
-}
-
-fn SavedGame.dawn(self) -> Dawn { Dawn { version: @version, seed: @seed, dares: @dares } }
-
-// Whether `later` is this game, or this game played on.
-fn SavedGame.leads_to(self, later: SavedGame) -> Bool {
-  @dawn() == later.dawn()
-    and @moves.size <= later.moves.size
-    and @moves == later.moves[..@moves.size]
-}
-
-fn game_at(dawn: Dawn) -> SavedGame {
-  SavedGame { version: dawn.version, seed: dawn.seed, dares: dawn.dares }
-}
-
-fn read_save(text: Str) -> SavedGame? {
-  claim if result is some(save) {
-    match save.dares {
-      none => save.version == 1
-      some(dares) => save.version == 2 and dares.make_sense()
-    }
-  }
-
-  save = try json.try_decode<SavedGame>(text)
-
-  // Dares in a save of version 1 mean that its version was garbled.
-  if save.version != (if save.dares is none { 1 } else { rules_version }) { return none }
-  if save.dares is some(dares) and not dares.make_sense() { return none }
-  if not save.moves.is_empty() { return save }
-
-  // A garbled field is skipped, and a null is taken for an empty list, so lost moves could pass for
-  // a day that hasn't begun. json.decode_strict would tell, but adds a quarter to the download.
-  fields = try json.try_decode<Map<Text, json.RawJson>>(text)
-  is_intact = fields.all((name, _) => name is "version" | "seed" | "dares" | "moves")
-  if is_intact and not text.contains("null") { save } else { none }
-}
-
-// However many moves it has, a save never reads back with other dares.
-pub proof fn dares_read_back(save: SavedGame) {
-  claim if read_save(json.encode(save)) is some(again) { again.dares == save.dares }
-}
-
-// A link gives the whole of a day but its moves.
-pub proof fn link_holds_same_day(save: SavedGame) {
-  claim if is_playable(save.version, save.dares) {
-    read_link(save.dawn().link()) is some(dawn) and game_at(dawn) == SavedGame { ..save, moves: [] }
-  }
-
-  link_reads_back(save.dawn())
 }
 
 // Drawing dares takes a tenth of a second, so a new game is made only if there's none to go on
@@ -158,9 +101,9 @@ task follow_address {
   }
 }
 
-pub fn link_to_today() -> Text { current_address().plain + @playing.dawn().link() }
+pub fn link_to_today() -> Text { current_address().plain + link_to(@playing) }
 
-live linked_game = read_link(@address.added).map(game_at)
+live linked_game = read_link(@address.added)
 
 // The chord can be heard before the first move, so it has to be kept from the start.
 task keep_first_game {
@@ -181,7 +124,7 @@ action guard_link(link: Address, linked: SavedGame) {
 
   await race(() => await sleep(1s), () => { await until @playing != linked })
   @saved.read_again()
-  if not @has_day or @playing.dawn() == linked.dawn() or is_link(@address.added) { return }
+  if not @has_day or @playing.is_same_day(linked) or is_link(@address.added) { return }
   window.history.replace_state(window.history.state, "", link.plain + link.added)
   @address = link
 }

@@ -2,6 +2,7 @@
 // so far. If a test here fails, the days that players have kept would turn into others. Undo the
 // change, or else give the rules a new version, before you write those files again.
 import codec
+import json
 import sha256
 import test_tabs { BrowserTab, css, open_blank_tab, open_tab, wait }
 import ./audio/speaker { Speaker }

@@ -7,25 +7,16 @@
 // another seed, and chat apps leave a final mark out of a link.
 import ./rules/dares { Dares, Rumor }
 import ./rules/villagers { Alarm, Signal }
+import ./saves { SavedGame, is_playable }
 
 const opening = "#day="
 
-// A day before its first move. It has dares in version 2 of the rules, and none in version 1.
-pub data Dawn { version: Int, seed: Int, dares: Dares? }
-
-pub spec fn is_playable(version: Int, dares: Dares?) -> Bool {
-  match dares {
-    none => version == 1
-    some(three) => version == 2 and three.make_sense()
-  }
-}
-
-fn Dawn.words(self) -> List<Text> {
-  dares = @dares else return ["{@version}", "{@seed}", "end"]
+fn words_of(game: SavedGame) -> List<Text> {
+  dares = game.dares else return ["{game.version}", "{game.seed}", "end"]
   [first, second, third] = dares.muddle
   [
-    "{@version}",
-    "{@seed}",
+    "{game.version}",
+    "{game.seed}",
     first.name,
     second.name,
     third.name,
@@ -36,10 +27,10 @@ fn Dawn.words(self) -> List<Text> {
   ]
 }
 
-pub fn Dawn.link(self) -> Text {
+pub fn link_to(game: SavedGame) -> Text {
   claim result.size <= 200 and is_link(result)
 
-  opening + @words().join(".")
+  opening + words_of(game).join(".")
 }
 
 // `added` runs from the `#`, and is empty if there's none.
@@ -55,38 +46,42 @@ pub fn is_link(added: Str) -> Bool {
   not added.is_empty() and (added.starts_with(opening) or opening.starts_with(added))
 }
 
-pub fn read_link(added: Str) -> Dawn? {
-  claim if result is some(dawn) { is_playable(dawn.version, dawn.dares) }
+pub fn read_link(added: Str) -> SavedGame? {
+  claim if result is some(game) {
+    is_playable(game.version, game.dares) and game.moves.is_empty()
+  }
 
   read_words((try added.strip_prefix(opening)).split('.').list())
 }
 
-fn read_words(words: [Str]) -> Dawn? {
-  match words {
-    ["1", seed, "end"] => Dawn { version: 1, seed: try seed.to_int(), dares: none }
-    ["2", seed, first, second, third, alarm, errand, secret, "end"] => {
-      dares = Dares {
-        muddle: [
-          try Signal.from_name(first),
-          try Signal.from_name(second),
-          try Signal.from_name(third),
-        ],
-        rumor: Rumor { alarm: try Alarm.from_name(alarm), errand: try Signal.from_name(errand) },
-        secret: try Signal.from_name(secret),
-      }
-
-      if dares.make_sense() { Dawn { version: 2, seed: try seed.to_int(), dares } } else { none }
+fn read_words(words: [Str]) -> SavedGame? {
+  [version, seed, ..] = words else return none
+  dares: Dares? = match words[2..] {
+    ["end"] => none
+    [first, second, third, alarm, errand, secret, "end"] => Dares {
+      muddle: [
+        try Signal.from_name(first),
+        try Signal.from_name(second),
+        try Signal.from_name(third),
+      ],
+      rumor: Rumor { alarm: try Alarm.from_name(alarm), errand: try Signal.from_name(errand) },
+      secret: try Signal.from_name(secret),
     }
-    else => none
+    else => return none
   }
+
+  game = SavedGame { version: try version.to_int(), seed: try seed.to_int(), dares }
+
+  // A version has one spelling, so "01" and "+1" are unknown ones.
+  if version == "{game.version}" and game.makes_sense() { game } else { none }
 }
 
-proof fn splits_into_words(dawn: Dawn) {
-  claim dawn.link().strip_prefix(opening) is some(rest)
-    and rest.bytes.parts('.') == dawn.words().map(word => word.bytes)
+proof fn splits_into_words(game: SavedGame) {
+  claim link_to(game).strip_prefix(opening) is some(rest)
+    and rest.bytes.parts('.') == words_of(game).map(word => word.bytes)
 
-  prove every word in dawn.words() { not word.has('.') }
-  prove dawn.link().strip_prefix(opening) == dawn.words().join(".")
+  prove every word in words_of(game) { not word.has('.') }
+  prove link_to(game).strip_prefix(opening) == words_of(game).join(".")
 }
 
 proof fn name_reads_back(signal: Signal, word: Str) {
@@ -94,13 +89,13 @@ proof fn name_reads_back(signal: Signal, word: Str) {
   claim Signal.from_name(word) == signal
 }
 
-proof fn words_read_back(dawn: Dawn, words: [Str]) {
-  require is_playable(dawn.version, dawn.dares) and words == dawn.words()
-  claim read_words(words) == dawn
+proof fn words_read_back(game: SavedGame, words: [Str]) {
+  require is_playable(game.version, game.dares) and words == words_of(game)
+  claim read_words(words) == SavedGame { ..game, moves: [] }
 
-  prove words[1].to_int() == dawn.seed
+  prove words[1].to_int() == game.seed
 
-  if dawn.dares is some(dares) {
+  if game.dares is some(dares) {
     prove words.size == 9 and words[0] == "2" and words[8] == "end"
     name_reads_back(dares.muddle[0], words[2])
     name_reads_back(dares.muddle[1], words[3])
@@ -112,12 +107,15 @@ proof fn words_read_back(dawn: Dawn, words: [Str]) {
   }
 }
 
-pub proof fn link_reads_back(dawn: Dawn) {
-  claim if is_playable(dawn.version, dawn.dares) { read_link(dawn.link()) == dawn }
+// A link gives the whole of a day but its moves.
+pub proof fn link_reads_back(game: SavedGame) {
+  claim if is_playable(game.version, game.dares) {
+    read_link(link_to(game)) == SavedGame { ..game, moves: [] }
+  }
 
-  splits_into_words(dawn)
-  if is_playable(dawn.version, dawn.dares) and dawn.link().strip_prefix(opening) is some(rest) {
-    words_read_back(dawn, rest.split('.').list())
+  splits_into_words(game)
+  if is_playable(game.version, game.dares) and link_to(game).strip_prefix(opening) is some(rest) {
+    words_read_back(game, rest.split('.').list())
   }
 }
 
@@ -135,13 +133,14 @@ proof fn cut_loses_words(whole: [u8], left: [u8]) {
   if left.find('.') is some(at) { cut_loses_words(whole[at + 1..], left[at + 1..]) }
 }
 
-pub proof fn cut_link_holds_no_day(dawn: Dawn, left: Str) {
-  require is_playable(dawn.version, dawn.dares)
-  require left.bytes.is_prefix_of(dawn.link().bytes) and 0 < left.size < dawn.link().size
+pub proof fn cut_link_holds_no_day(game: SavedGame, left: Str) {
+  require is_playable(game.version, game.dares)
+  require left.bytes.is_prefix_of(link_to(game).bytes) and 0 < left.size < link_to(game).size
   claim is_link(left) and read_link(left) is none
 
-  splits_into_words(dawn)
-  if left.strip_prefix(opening) is some(rest) and dawn.link().strip_prefix(opening) is some(whole) {
+  splits_into_words(game)
+  if left.strip_prefix(opening) is some(rest)
+      and link_to(game).strip_prefix(opening) is some(whole) {
     cut_loses_words(whole.bytes, rest.bytes)
     (all, kept) = (whole.bytes.parts('.'), rest.bytes.parts('.'))
     prove (all[0] == "1" and all.size == 3) or (all[0] == "2" and all.size == 9)

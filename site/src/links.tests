@@ -9,23 +9,26 @@ import ./rules/day { way_to_ring_chapel }
 
 // Links that have been sent can't be changed, so these have to go on meaning the same days.
 test "a link is written and read as it always has been" {
-  (dawn, link) = each(
-    (Dawn { version: 2, seed: 1, dares: usual_dares }, usual_link),
-    (Dawn { version: 1, seed: 987656102, dares: none }, "#day=1.987656102.end"),
+  (game, link) = each(
+    (SavedGame { version: 2, seed: 1, dares: usual_dares }, usual_link),
+    (SavedGame { version: 1, seed: 987656102, dares: none }, "#day=1.987656102.end"),
   )
-  expect dawn.link() == link and read_link(link) == dawn
+  expect link_to(game) == link and read_link(link) == game
 }
 
 test "a link reads back just if its dares make sense" (seed: Int, dares: Dares?) {
-  dawn = Dawn { version: if dares is none { 1 } else { 2 }, seed, dares }
+  game = SavedGame { version: if dares is none { 1 } else { 2 }, seed, dares }
   makes_sense = dares?.make_sense() else true
-  expect read_link(dawn.link()) == if makes_sense { some(dawn) } else { none }
+  expect read_link(link_to(game)) == if makes_sense { some(game) } else { none }
 }
 
 test "any seed that a save can hold has a link" {
   seed = each(0, -1, 999_999_999, Int.max_value(), Int.min_value())
-  dawn = each(Dawn { version: 1, seed, dares: none }, Dawn { version: 2, seed, dares: usual_dares })
-  expect read_link(dawn.link()) == dawn and dawn.link().size <= 200
+  game = each(
+    SavedGame { version: 1, seed, dares: none },
+    SavedGame { version: 2, seed, dares: usual_dares },
+  )
+  expect read_link(link_to(game)) == game and link_to(game).size <= 200
 }
 
 test "a link that's cut short anywhere is still known for one, and holds no day" {
@@ -40,6 +43,8 @@ test "a link with an unknown version, or dares that are missing or make no sense
     ("=2.", "=3."),
     ("=2.", "=0."),
     ("=2.", "=1."),
+    ("=2.", "=02."),
+    ("=2.", "=+2."),
     (usual_link, "#day=2.1.end"),
     (".1.", ".x."),
     (".1.", ".99999999999999999999."),

@@ -4,12 +4,13 @@ import ../helpers {
   SilentSpeaker, expect_dares_first, follow, make_moves, open_day, open_known_game, open_phone,
   open_saved_game, save_in, standings, usual_challenges, usual_link, usual_save,
 }
-import ../links { Dawn }
+import ../links { link_to }
 import ../rules/casting { cast_bells }
 import ../rules/dares { usual_dares }
 import ../rules/day { way_home }
 import ../rules/drawing { Deck, wordiest_dares }
 import ../rules/model { wander }
+import ../saves { SavedGame }
 
 with test_tabs, Speaker = SilentSpeaker {}
 
@@ -248,7 +249,9 @@ test "a laptop shows a link's dares, the opening words and the churn without scr
 
 const wordiest = wordiest_dares()
 
-fn wordy_link(seed: Int) -> Text { "/{Dawn { version: 2, seed, dares: wordiest }.link()}" }
+fn wordy_link(seed: Int) -> Text {
+  "/{link_to(SavedGame { version: 2, seed, dares: wordiest })}"
+}
 
 // The panel is narrowest at 1024, and goes into two columns at twice as wide as high.
 test "a large window of any shape shows the longest dares, clear of a cut link's message" {
