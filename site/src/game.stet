@@ -13,6 +13,7 @@ import ./rules/drawing { Deck }
 import ./rules/valley { Stop, road_between }
 import ./saves { SavedGame, read_save, rules_version }
 import ./words/phrases { capitalized }
+import ./words/questions { AtStake, Question }
 
 const save_key = "clapper"
 
@@ -180,8 +181,16 @@ fn explain_refusal(to: Stop) {
   }
 }
 
-fn agrees_to_forget(question: Str, detail: Str) -> Bool {
-  await dialog.confirm(question, detail: detail, accept: "Start again")
+live at_stake: AtStake = if @is_unreadable {
+  :unreadable_save
+} else if @today.is_over {
+  :ending
+} else {
+  :day
+}
+
+fn agrees_to(question: Question) -> Bool {
+  await dialog.confirm(question.title, detail: question.detail, accept: "Start again")
 }
 
 fn spare_kept_day() {
@@ -194,17 +203,7 @@ pub action start_new_day() {
 
   @saved.read_again()
   asked_about = kept_text()
-  (question, detail) = warning()
-  if await agrees_to_forget(question, detail) { await forget_day(asked_about) }
-}
-
-fn warning() -> (Text, Text) {
-  if @is_unreadable {
-    return ("Give up on your kept day?", "You'll wake in the ditch, and a new day will replace it.")
-  }
-
-  question = if @today.is_over { "Forget this day and its tale?" } else { "Give up on this day?" }
-  (question, "You'll wake in the ditch with a different chord, and today will be forgotten.")
+  if await agrees_to(questions.about_new_day(@at_stake)) { await forget_day(asked_about) }
 }
 
 pub fn forget_day(asked_about: Text?) {
@@ -236,9 +235,7 @@ pub action try_again() {
   @saved.read_again()
   if not @has_day { return }
   asked_about = kept_text()
-  same = if @dares is none { "bells" } else { "bells and dares" }
-  detail = "You'll wake in the ditch with the same {same}, and your moves will be forgotten."
-  if not await agrees_to_forget("Go back to dawn?", detail) { return }
+  if not await agrees_to(questions.about_another_try(@dares is not none)) { return }
   if kept_text() != asked_about { return spare_kept_day() }
   forget_moves()
   scroll_to_top()
@@ -265,7 +262,7 @@ task follow_link {
     asked_about = kept_text()
     if @has_day and @playing == linked {
       tell_of_bad_link.stop()
-    } else if await agrees_to_link() {
+    } else if await agrees_to(questions.about_link(@at_stake)) {
       forget_day_for(linked, asked_about)
     }
   } else {
@@ -284,11 +281,4 @@ action tell_of_bad_link() {
   restart if running
 
   _ = await toasts.show_with_button("That link doesn't hold a day.", "OK", duration: 0s)
-}
-
-fn agrees_to_link() -> Bool {
-  (question, _) = warning()
-  detail =
-    "You'll wake in the ditch at dawn of the link's day, which will replace the one you have."
-  await agrees_to_forget(question, detail)
 }

@@ -1,8 +1,7 @@
-// The words of each question that the page asks before it forgets anything.
 import test_tabs { BrowserTab, css }
-import ./helpers { open_saved_game, other_link, save_in, save_text }
-import ./rules/dares { usual_dares }
-import ./rules/day { way_home }
+import ../helpers { open_saved_game, other_link, save_in, save_text }
+import ../rules/dares { usual_dares }
+import ../rules/day { way_home }
 
 with test_tabs
 
