@@ -9,6 +9,7 @@ import ./art/places { Places }
 import ./audio/player
 import ./audio/speaker { Speaker, WebAudio }
 import ./game
+import ./keeping
 import ./rules/day { dawn }
 import ./views/chord_board { ChordBoard }
 import ./views/dare_list { DareList }
@@ -28,26 +29,24 @@ const config = site.Config { base: "./" }
 with Speaker = WebAudio {}
 
 // A day is forgotten only once the player has agreed, and only these may write to storage.
-claim before game.forget_day(_) { dialog.confirm returned true }
-claim before game.forget_day_for(_, _) { dialog.confirm returned true }
-claim before game.forget_moves() { dialog.confirm returned true }
+claim before keeping.replace_day(_, _) { dialog.confirm returned true }
+claim before keeping.forget_moves(_) { dialog.confirm returned true }
 
 claim never uses Storage.set except [
-  game.forget_day,
-  game.forget_day_for,
-  game.forget_moves,
+  keeping.replace_day,
+  keeping.forget_moves,
   game.play,
-  game.keep_first_game,
+  game.begin_first_day,
   player.toggle_mute,
 ]
 
 view Page() {
-  <main class="dark" class.no-day={game.is_unreadable}>
+  <main class="dark" class.no-day={keeping.is_unreadable}>
     <svg class="sr-only" aria-hidden="true"><Places/><People/><Obstacles/></svg>
     <Masthead/>
-    if game.is_unreadable {
+    if keeping.is_unreadable {
       <LostDay/>
-    } else if game.has_day {
+    } else if keeping.has_day {
       <div class="valley"><ValleyMap/></div>
       <div id="panel" class="panel" key={game.today.is_over}>
         if game.today.is_over { <Homecoming/> } else { <Here/> }
@@ -74,7 +73,7 @@ view Masthead() {
     >
       <Icon name={if player.is_muted { icons.volume_x } else { icons.volume_2 }}/>
     </button>
-    if not game.is_unreadable {
+    if not keeping.is_unreadable {
       <button
         class="ghost icon"
         aria-label="New day"

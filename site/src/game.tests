@@ -18,6 +18,7 @@ import ./rules/sounds { Call, Sound }
 import ./rules/things { Thing }
 import ./rules/valley { Road }
 import ./rules/villagers { Signal, Villager, road_closed_by, road_opened_by }
+import ./saves { read_save }
 
 const kept_files = embed "kept/"
 

@@ -3,6 +3,7 @@ import icons { Icon }
 import widgets/dialog
 import ../audio/player
 import ../game
+import ../keeping
 import ../rules/notes { Note }
 import ../rules/sounds { Call, max_strokes }
 import ../rules/things { Thing, things_at }
@@ -15,7 +16,7 @@ var chosen: Villager? = none
 pub fn open(villager: Villager) { @chosen = villager }
 
 task close_with_the_day {
-  run while game.is_unreadable
+  run while keeping.is_unreadable
 
   @chosen = none
 }
