@@ -20,6 +20,7 @@ import ./views/news { EarlierStrikes, News }
 import ./views/road_list { RoadList }
 import ./views/strike_list { StrikeList }
 import ./views/villager_card { VillagerCard }
+import ./visits
 import ./words/lines { scene_at }
 import ./words/phrases { clock_time }
 
@@ -36,7 +37,7 @@ claim never uses Storage.set except [
   keeping.replace_day,
   keeping.forget_moves,
   game.play,
-  game.begin_first_day,
+  visits.begin_first_day,
   player.toggle_mute,
 ]
 

@@ -1,9 +1,8 @@
-// The game that's being played, which the browser keeps.
-import browser { window }
+// The day that's being played, and what the player can do to it: make a move, begin a new day, or
+// try this one again.
 import widgets/dialog
 import widgets/toasts
 import ./keeping
-import ./links { Address, is_link, link_to, read_link, split_address }
 import ./playback
 import ./rules/casting { cast_bells }
 import ./rules/clues { Clues }
@@ -14,59 +13,6 @@ import ./rules/valley { Stop, road_between }
 import ./saves { SavedGame, rules_version }
 import ./words/phrases { capitalized }
 import ./words/questions { AtStake, Question }
-
-// This is worked out when it's first needed, and kept for later days.
-live deck = Deck()
-
-fn new_seed() -> Int { Random.below(1_000_000_000) }
-
-// The dares have a seed of their own, so they say nothing about the bells.
-fn new_game(seed: Int, last: Dares?) -> SavedGame {
-  SavedGame { version: rules_version, seed, dares: @deck.draw(new_seed(), last) }
-}
-
-// The router won't do for this. It drops a lone `#`, and it tells of a pasted link so early that a
-// question about that would be declined at once, as it is by Back.
-fn current_address() -> Address { split_address(window.location.href) }
-
-var address = current_address()
-
-task follow_address {
-  loop {
-    await Window.wait_for(["hashchange"])
-    keeping.catch_up()
-    @address = current_address()
-  }
-}
-
-pub fn link_to_today() -> Text { current_address().plain + link_to(keeping.playing) }
-
-live linked_game = read_link(@address.added)
-
-// The chord can be heard before the first move, so it has to be kept from the start.
-task begin_first_day {
-  run while not keeping.has_day and not keeping.is_unreadable
-
-  (link, linked) = (@address, @linked_game)
-  game = linked else new_game(new_seed(), none)
-  await keeping.hear_other_tabs()
-  if keeping.keep_first_game(game) and linked is not none { guard_link(link, game) }
-}
-
-// Two tabs can each find nothing kept and save in the same instant, and the later one wins. If that
-// loses a link's day, the link goes back in the address, to be asked about.
-action guard_link(link: Address, linked: SavedGame) {
-  restart if running
-
-  await race(() => await sleep(1s), () => { await until keeping.playing != linked })
-  keeping.catch_up()
-  if not keeping.has_day or keeping.playing.is_same_day(linked) or is_link(@address.added) {
-    return
-  }
-
-  window.history.replace_state(window.history.state, "", link.plain + link.added)
-  @address = link
-}
 
 pub live today = play_all(cast_bells(keeping.playing.seed), keeping.playing.moves)
 pub live dares = keeping.playing.dares
@@ -84,6 +30,12 @@ pub live shown_time = if @today.is_over and playback.progress is some(now) {
   @today.time
 }
 
+// These count what the player has done in this tab, for the files that wait for them to do more.
+// `days_given_up` counts each yes to another day, even one that had to spare the kept day.
+pub var moves_made = 0
+pub var days_given_up = 0
+pub var days_begun = 0
+
 pub fn play(move: Move) {
   playback.skip()
   keeping.catch_up()
@@ -96,8 +48,8 @@ pub fn play(move: Move) {
     return
   }
 
-  tell_of_bad_link.stop()
   keeping.add_move(move)
+  @moves_made += 1
   if move is :strike(_, _) and @today.strikes.last() is some(strike) { playback.show([strike]) }
 }
 
@@ -110,7 +62,7 @@ fn explain_refusal(to: Stop) {
   }
 }
 
-live at_stake: AtStake = if keeping.is_unreadable {
+pub live at_stake: AtStake = if keeping.is_unreadable {
   :unreadable_save
 } else if @today.is_over {
   :ending
@@ -118,7 +70,7 @@ live at_stake: AtStake = if keeping.is_unreadable {
   :day
 }
 
-fn agrees_to(question: Question) -> Bool {
+pub fn agrees_to(question: Question) -> Bool {
   await dialog.confirm(question.title, detail: question.detail, accept: "Start again")
 }
 
@@ -127,10 +79,19 @@ fn tell_of_spared_day() {
 }
 
 // The player has said yes to this day, which is a new one or a link's.
-fn give_up_day_for(game: SavedGame, save_when_asked: Text?) {
-  guard_link.stop()
-  if not keeping.replace_day(game, save_when_asked) { return tell_of_spared_day() }
-  tell_of_bad_link.stop()
+pub fn give_up_day_for(next: SavedGame, save_when_asked: Text?) {
+  @days_given_up += 1
+  if keeping.replace_day(next, save_when_asked) { @days_begun += 1 } else { tell_of_spared_day() }
+}
+
+// This is worked out when it's first needed, and kept for later days.
+live deck = Deck()
+
+pub fn new_seed() -> Int { Random.below(1_000_000_000) }
+
+// The dares have a seed of their own, so they say nothing about the bells.
+pub fn new_game(seed: Int, last: Dares?) -> SavedGame {
+  SavedGame { version: rules_version, seed, dares: @deck.draw(new_seed(), last) }
 }
 
 pub action start_new_day() {
@@ -142,9 +103,9 @@ pub action start_new_day() {
   var seed = new_seed()
   while cast_bells(seed).memory == @today.tuning.memory { seed = new_seed() }
 
-  game = new_game(seed, @dares)
+  next = new_game(seed, @dares)
   await keeping.hear_other_tabs()
-  give_up_day_for(game, save_when_asked)
+  give_up_day_for(next, save_when_asked)
 }
 
 pub action try_again() {
@@ -163,34 +124,4 @@ pub action try_again() {
 pub fn scroll_to_top() {
   Window.scroll("html", 0, 0)
   Window.scroll("panel", 0, 0)
-}
-
-// On a first visit there's nothing to ask, as `begin_first_day` has already kept the link's day.
-task follow_link {
-  run while is_link(@address.added) and (keeping.has_day or keeping.is_unreadable)
-  restart on @address
-
-  if @linked_game is some(linked) {
-    save_when_asked = keeping.kept_text()
-    if keeping.has_day and keeping.playing == linked {
-      tell_of_bad_link.stop()
-    } else if await agrees_to(questions.about_link(@at_stake)) {
-      give_up_day_for(linked, save_when_asked)
-    }
-  } else {
-    tell_of_bad_link()
-  }
-
-  // A link is followed once, and not at each reload. But another may have just been pasted over it.
-  if current_address() != @address { return }
-  window.history.replace_state(window.history.state, "", @address.plain)
-  @address.added = ""
-}
-
-// Nobody may be looking at this tab yet, so the message stays until it's closed or this is stopped.
-// Only a toast with a button goes with its caller.
-action tell_of_bad_link() {
-  restart if running
-
-  _ = await toasts.show_with_button("That link doesn't hold a day.", "OK", duration: 0s)
 }

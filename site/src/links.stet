@@ -4,7 +4,7 @@
 //     #day=2.SEED.MUDDLE.MUDDLE.MUDDLE.ALARM.ERRAND.SECRET.end
 //
 // Browsers don't send that to a server. It ends with a word, since a seed that's cut short is
-// another seed, and chat apps leave a final mark out of a link.
+// another seed, and chat apps leave a final mark out of a link. visits.stet follows links.
 import ./rules/dares { Dares, Rumor }
 import ./rules/villagers { Alarm, Signal }
 import ./saves { SavedGame, is_playable }

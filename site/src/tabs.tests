@@ -3,8 +3,8 @@ import random
 import test_tabs { BrowserTab, becomes_true, css, open_blank_tab, open_tab, wait }
 import ./audio/speaker { Speaker }
 import ./helpers {
-  SilentSpeaker, follow, open_saved_game, other_link, put_save, save_in, save_text, spared,
-  usual_challenges, usual_link, usual_save, whereabouts,
+  SilentSpeaker, at_the_inn, follow, open_saved_game, other_link, put_save, save_in, save_text,
+  spared, usual_challenges, usual_link, usual_save, whereabouts,
 }
 import ./rules/dares { usual_dares }
 import ./rules/day { dawn }
@@ -159,6 +159,16 @@ test "a link's day isn't asked about again once it's been played on, or given up
   for button in buttons.split_text(", ") { tab.click(button) }
   wait(2s)
   expect first.count(css("dialog")) == 0 and first.address() == "/"
+}
+
+test "a link's day isn't asked about again after a yes that had to spare another" {
+  tab = open_tab("/{usual_link}")
+  tab.click("New day")
+  put_save(tab, at_the_inn, is_heard: false)
+  tab.click("Start again")
+  wait(2s)
+  expect tab.is_visible(spared) and save_in(tab) == at_the_inn
+  expect tab.count(css("dialog")) == 0 and tab.address() == "/"
 }
 
 // Lying still is the only move below, so a day is known by its bells and dares, and its progress by

@@ -5,6 +5,7 @@ import ../audio/player
 import ../game
 import ../playback
 import ../rules/strikes { Strike }
+import ../visits
 import ../words/challenges { score }
 import ../words/chronicle { account, blame, headline, move_in_words }
 import ../words/ending { arrival, reckoning, tale }
@@ -41,7 +42,7 @@ action copy_link() {
   // The day is worked out from its save, so this leaves it as it is.
   claim never uses Storage.set
 
-  await copy_out("link", game.link_to_today())
+  await copy_out("link", visits.link_to_today())
 }
 
 // These two stay side by side, during the day and in the ending.
