@@ -18,18 +18,6 @@ pub live today = play_all(cast_bells(keeping.playing.seed), keeping.playing.move
 pub live dares = keeping.playing.dares
 pub live clues = Clues(@today)
 
-// These differ from the day's own while a strike is being played out, so they're only for
-// villagers and scenery. What the page offers has to come from `today`.
-pub live shown_stop = playback.progress?.strike.thing.stop else @today.stop
-pub live shown_errands = playback.errands else @today.errands
-
-// Only a replay turns the clock back.
-pub live shown_time = if @today.is_over and playback.progress is some(now) {
-  now.strike.time
-} else {
-  @today.time
-}
-
 // These count what the player has done in this tab, for the files that wait for them to do more.
 // `days_given_up` counts each yes to another day, even one that had to spare the kept day.
 pub var moves_made = 0

@@ -6,6 +6,7 @@ import ../game
 import ../rules/valley { Point, Road, Stop, height, width }
 import ../rules/villagers { Meaning, Signal, Villager }
 import ./earshot { Earshot }
+import ./shown
 import ./sky { Nightfall, Sky }
 import ./symbols { meaning_icon }
 import ./villager_card
@@ -24,21 +25,21 @@ view Scene(edit zoom: Zoom) {
     role="group"
     aria-label="The valley"
   >
-    <Sky time={game.shown_time}/>
+    <Sky time={shown.time}/>
     <image href="landscape.svg" width={width} height={height}/>
     for road in Road.all { <RoadLine road={road}/> }
     for stop in Stop.all {
       <ellipse class="clearing" cx={stop.at.x} cy={stop.at.y} rx="17" ry="8"/>
       <use href="#place-{stop.name}" x={stop.at.x} y={stop.at.y}/>
     }
-    for signal in Signal.all if game.shown_errands.is_running(signal) {
+    for signal in Signal.all if shown.errands.is_running(signal) {
       <g class="prop" transform="translate({signal.to.x} {signal.to.y})"><Prop signal={signal}/></g>
     }
-    <Nightfall time={game.shown_time}/>
+    <Nightfall time={shown.time}/>
     <Earshot/>
     for stop in Stop.all { <Signpost stop={stop}/> }
     for villager in Villager.all { <Figure villager={villager} zoom={edit @zoom}/> }
-    <Clapper at={game.shown_stop.at}/>
+    <Clapper at={shown.stop.at}/>
   </svg>
 }
 
@@ -55,18 +56,18 @@ fn curve(road: Road) -> Text {
 }
 
 view RoadLine(road: Road) {
-  <g id="road-{road.name}" class="road" class.shut={not game.shown_errands.is_open(road)}>
+  <g id="road-{road.name}" class="road" class.shut={not shown.errands.is_open(road)}>
     <path class="verge" d={curve(road)}/>
     <path class="surface" d={curve(road)}/>
     <g transform="translate({middle(road).x} {middle(road).y})">
       if road.obstacle is not none {
         <use
           class="obstacle"
-          class.cleared={game.shown_errands.clears(road)}
+          class.cleared={shown.errands.clears(road)}
           href="#obstacle-{road.name}"
         />
       }
-      if not game.shown_errands.blocking(road).is_empty() {
+      if not shown.errands.blocking(road).is_empty() {
         <g class="no-entry"><circle r="8"/><path d="M -4 0 H 4"/></g>
       }
     </g>
@@ -112,7 +113,7 @@ fn showing(feet: Point, zoom: Zoom) -> Zoom {
 }
 
 view Figure(villager: Villager, edit zoom: Zoom) {
-  live at = game.shown_errands.position(villager)
+  live at = shown.errands.position(villager)
   var has_focus = false
   var is_pressed = false
 
@@ -150,7 +151,7 @@ view Figure(villager: Villager, edit zoom: Zoom) {
     <circle class="halo" cy="-14" r="26"/>
     <use href="#person-{villager.name}"/>
     <text y="14">{villager.label}</text>
-    if game.shown_errands.of(villager) is some(errand) {
+    if shown.errands.of(villager) is some(errand) {
       <Thought key={errand} meaning={errand.signal.meaning}/>
     }
   </g>

@@ -9,6 +9,7 @@ import ../rules/sounds { Call, max_strokes }
 import ../rules/things { Thing, things_at }
 import ../rules/villagers { Signal, Villager, alarm_raised_by, road_closed_by, road_opened_by }
 import ../words/phrases { capitalized, clock_time, listed, strokes_in_words }
+import ./shown
 import ./symbols { Token, meaning_icon, thing_icon }
 
 var chosen: Villager? = none
@@ -32,7 +33,7 @@ pub view VillagerCard() {
       <div>
         <h2>"{villager.label} the {villager.trade}"</h2>
         <p class="belief muted">
-          if game.shown_errands.of(villager) is some(errand) {
+          if shown.errands.of(villager) is some(errand) {
             "Is busy with {errand.signal.meaning.label} until {clock_time(errand.until)}."
           } else {
             "Suspects nothing."
