@@ -29,6 +29,9 @@ li { margin: 0; }
   text-transform: uppercase;
 }
 
+.button-row { display: flex; flex-wrap: wrap; gap: 6px; }
+.button-row button { flex: 1; }
+
 .means-dinner { --meaning: #f2c14e; }
 .means-wedding { --meaning: #f7a8c4; }
 .means-flood { --meaning: #7cc6ee; }

@@ -13,8 +13,10 @@ import ./keeping
 import ./rules/day { dawn }
 import ./views/chord_board { ChordBoard }
 import ./views/dare_list { DareList }
+import ./views/day_buttons { DayButtons }
 import ./views/guide { HelpButton, Prologue }
-import ./views/homecoming { DayButtons, Homecoming, Invitation }
+import ./views/homecoming { Homecoming }
+import ./views/invitation { Invitation }
 import ./views/map { ValleyMap }
 import ./views/news { EarlierStrikes, News }
 import ./views/road_list { RoadList }

@@ -12,6 +12,7 @@ import ../rules/things { Timbre }
 import ../rules/villagers { alarm_raised_by }
 import ../words/chronicle { move_in_words }
 import ../words/ending { expected_account, expected_blame, expected_headline }
+import ../words/phrases { clock_time }
 
 with test_tabs, Speaker = SilentSpeaker {}
 

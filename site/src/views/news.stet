@@ -4,8 +4,8 @@ import ../playback
 import ../rules/day { move_length }
 import ../rules/strikes { Strike }
 import ../words/chronicle { account, clue, headline }
+import ./chapter { Chapter }
 import ./dare_list { SettledDares }
-import ./homecoming { Chapter }
 import ./symbols { Token }
 
 pub view News(strike: Strike) {

@@ -1,0 +1,1 @@
+.day-buttons { width: 100%; }
