@@ -37,38 +37,21 @@ h1 { margin: 0 auto 0 4px; color: var(--gold); font-size: 1.4rem; font-style: it
   scrollbar-width: thin;
 }
 
-.here { display: flex; flex-wrap: wrap; align-items: baseline; justify-content: space-between; }
-.here h2 { font-size: 1.45rem; outline: none; }
-.here p { width: 100%; color: var(--muted-foreground); font-size: 0.92rem; font-style: italic; }
-
-.columns-if-wide { display: grid; grid-template-columns: repeat(auto-fit, minmax(min(315px, 100%), 1fr)); gap: 12px 16px; }
-.choices, .reports { display: grid; align-content: start; gap: 12px; }
-
-/* At dawn a single column has the opening, then the dares, and then the choices. */
-.dares-first { display: flex; flex-direction: column; }
-.dares-first .reports { display: contents; }
-.dares-first .opening { order: -1; }
+/* views/layout.stet says which windows get a panel that's wide enough for two columns. */
+@media screen {
+  main.two-columns { grid-template-columns: minmax(620px, var(--map-width)) 700px; }
+}
 
 main.no-day { display: grid; grid-template: "masthead" 36px "notice" auto / minmax(0, 440px); place-content: center; }
 .lost-day { display: grid; justify-items: start; gap: 12px; padding: 20px; border-radius: 14px; background: var(--panel); }
 .lost-day h2 { font-size: 1.45rem; outline: none; }
 .lost-day p { color: var(--muted-foreground); }
 
-/* A short, wide window has room for the news beside the choices, and not below them. */
-@media (min-width: 1360px) and (min-aspect-ratio: 2 / 1) {
-  main { grid-template-columns: minmax(620px, var(--map-width)) 700px; }
-}
-
 @media (max-width: 999px) {
   main { display: flex; flex-direction: column; justify-content: start; padding: 8px max(8px, 50vw - 320px); }
   h1 { font-size: 1.2rem; }
   .valley { align-self: stretch; }
   .panel { contain: none; overflow: visible; }
-
-  /* The opening goes first and a strike's upshot sticks, so both need the whole column to move in. */
-  .columns-if-wide { display: flex; flex-direction: column; }
-  .reports, .reports > section:not(.opening) { display: contents; }
-  .opening { order: -1; }
 }
 
 /* On a phone the map stays in view, so that no strike goes unseen. */

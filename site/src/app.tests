@@ -8,6 +8,7 @@ import ./helpers {
 import ./rules/casting { cast_bells }
 import ./rules/model { Model, wander }
 import ./words/ending { expected_account, expected_headline }
+import ./words/phrases { clock_time }
 
 with test_tabs
 

@@ -21,6 +21,7 @@ pub live clues = Clues(@today)
 // These count what the player has done in this tab, for the files that wait for them to do more.
 // `days_given_up` counts each yes to another day, even one that had to spare the kept day.
 pub var moves_made = 0
+pub var tries = 0
 pub var days_given_up = 0
 pub var days_begun = 0
 
@@ -103,13 +104,5 @@ pub action try_again() {
   if not keeping.has_day { return }
   save_when_asked = keeping.kept_text()
   if not await agrees_to(questions.about_another_try(@dares is not none)) { return }
-  if not keeping.forget_moves(save_when_asked) { return tell_of_spared_day() }
-  scroll_to_top()
-  Window.focus("here")
-}
-
-// A phone scrolls the page, and a laptop scrolls its panel.
-pub fn scroll_to_top() {
-  Window.scroll("html", 0, 0)
-  Window.scroll("panel", 0, 0)
+  if keeping.forget_moves(save_when_asked) { @tries += 1 } else { tell_of_spared_day() }
 }
