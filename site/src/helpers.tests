@@ -33,6 +33,10 @@ pub const usual_challenges: List<Text> = [
 pub const at_the_inn = `{"seed":1,"moves":[{"walk":"inn"}]}`
 pub const other_link = "#day=1.987656102.end"
 
+// The page can read neither of these.
+pub const nine_strokes = `{"seed":1,"moves":[{"walk":"inn"},{"strike":["soup_pot",9]}]}`
+pub const from_the_future = `{"version":99,"seed":1,"moves":[{"walk":"inn"}]}`
+
 pub const spared = "Another tab has just changed your kept day, so it hasn't been forgotten."
 
 // This doesn't use the page's own writer, so it goes on giving the saves that players have.
