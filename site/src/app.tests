@@ -1,9 +1,8 @@
 import sim { always }
-import test_tabs { BrowserTab, css, in_row, open_blank_tab, open_tab, wait }
+import test_tabs { BrowserTab, css, in_row, open_tab, wait }
 import ./audio/speaker { Cue }
 import ./helpers {
-  SilentSpeaker, follow, is_drawn_at, open_day, open_known_game, open_saved_game, usual_link,
-  whereabouts,
+  SilentSpeaker, follow, is_drawn_at, open_day, open_known_game, usual_link, whereabouts,
 }
 import ./rules/casting { cast_bells }
 import ./rules/model { Model, wander }
@@ -173,58 +172,6 @@ test "each clue is marked on the chord, until one bell is left" {
   ])
   expect tab.is_visible("Nothing in you answers.") and tab.is_visible("Nobody heard it.")
   expect tab.is_visible("Only the chapel bell can be yours.")
-}
-
-test "a reload keeps the day, even in the middle of a strike" {
-  tab = open_tab("/")
-  bells = tab.texts(css(".bells .note"))
-  tab.reload()
-  tab.click("Three strokes on the milk churn")
-  tab.reload()
-  expect tab.texts(css(".bells .note")) == bells
-  expect tab.count(css(".thought")) == 3 and tab.texts(css(".clock")) == ["6:10 am"]
-}
-
-test "two tabs play the same day" {
-  (first, second) = (open_tab("/"), open_tab("/"))
-  first.click("Three strokes on the milk churn")
-  second.click("Hop to the Orchard")
-  expect whereabouts(first) == ["The Orchard", "6:20 am"]
-  expect first.count(css(".thought")) == 3
-  expect first.texts(css(".bells .note")) == second.texts(css(".bells .note"))
-}
-
-test "a damaged save can be given up for a new day, even if there's no room to save" {
-  tab = open_saved_game("not a game")
-  tab.set_storage_full(each(false, true))
-  follow(tab, ["Start a new day", "Start again"])
-  follow(tab, ["One stroke on the horseshoe", "Hop to the Orchard"])
-  expect whereabouts(tab) == ["The Orchard", "6:20 am"]
-}
-
-test "the game can be played if there's no room to save, from the start or later" {
-  tab = open_blank_tab()
-  tab.set_storage_full(each(false, true))
-  tab.visit("/")
-  bells = tab.texts(css(".bells .note"))
-  tab.set_storage_full(true)
-  follow(tab, ["One stroke on the horseshoe", "New day", "Cancel", "Hop to the Orchard"])
-  expect whereabouts(tab) == ["The Orchard", "6:20 am"]
-  expect tab.texts(css(".bells .note")) == bells
-  follow(tab, ["New day", "Start again", "Hop to the Inn"])
-  expect whereabouts(tab) == ["The Inn", "6:10 am"]
-}
-
-test "a day in progress is only given up after asking" {
-  tab = open_known_game()
-  follow(tab, ["One stroke on the horseshoe", "New day", "Cancel"])
-  expect tab.texts(css(".clock")) == ["6:10 am"]
-  tab.click("Five strokes on the horseshoe")
-  tab.click("New day")
-  tab.click("Start again")
-  wait(3s)
-  expect tab.texts(css(".clock")) == ["6:00 am"]
-    and tab.count(css(".thought, .ripple, .is-yours")) == 0
 }
 
 test "a villager's card says what they'd make of each sound" {

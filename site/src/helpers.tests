@@ -92,6 +92,13 @@ pub fn whereabouts(tab: BrowserTab) -> List<Text> { tab.texts(css("#here, .clock
 
 pub fn standings(tab: BrowserTab) -> List<Text> { tab.texts(css(".dares .standing")) }
 
+pub fn expect_usual_dawn(tab: BrowserTab) {
+  expect whereabouts(tab) == ["The Ditch", "6:00 am"]
+  expect tab.is_visible("5 bells could be yours.") and tab.count(css(".upshot, dialog")) == 0
+  expect tab.texts(css(".challenge")) == usual_challenges
+  expect tab.texts(css(".standing")) == ["Open", "Open", "Open"]
+}
+
 pub fn is_drawn_at(tab: BrowserTab, selector: Str, x: Int, y: Int) -> Bool {
   tab.attribute(css(selector), "style") is some(style) and style.contains("{x}px {y}px")
 }
