@@ -6,14 +6,13 @@ Only real tabs show this, since each hears of another's save a little late.
 import itertools
 import json
 import os
-import signal
 import sys
 import time
 import unittest
 
 sys.dont_write_bytecode = True
 
-from ear.browser import open_site
+from driver.browser import open_site
 
 PLAIN = ""
 USUAL = "#day=2.1.wren_wolf.bram_fire.osk_flood.horn.bram_dinner.marta_funeral.end"
@@ -22,8 +21,6 @@ SEEDS = {USUAL: 1, OTHER: 987656102}
 
 HAS_DAY = "document.querySelector('#here') !== null"
 IS_ASKING = "document.querySelector('dialog')?.textContent.includes('Give up on this day?') ?? false"
-AGREE = """[...document.querySelectorAll("dialog button")]
-  .find((one) => one.textContent === "Start again").click()"""
 
 # Another tab's save comes between two tasks. This stores one as soon as it can after the page has
 # next called a method, and returns what's kept once the page has had time to write over it.
@@ -44,12 +41,6 @@ window.saveAfter = (owner, method, save) => new Promise((resolve) => {
   };
   const before = localStorage.clapper;
 });
-
-window.press = async (label) => {
-  const isIt = (one) => (one.ariaLabel ?? one.textContent) === label;
-  while (![...document.querySelectorAll("button")].some(isIt)) await pause(20);
-  [...document.querySelectorAll("button")].find(isIt).click();
-};
 """
 READING, DRAWING = "Storage.prototype, 'getItem'", "Crypto.prototype, 'getRandomValues'"
 SAVES = ['{"seed":7,"moves":[{"walk":"inn"}]}', "not a game"]
@@ -71,7 +62,8 @@ class FirstVisits(unittest.TestCase):
         try:
             tabs = [site.open_blank_tab(**profile)[1] for _ in fragments]
             for tab, fragment in zip(tabs, fragments):
-                site.run(tab, f"setTimeout(() => location = {json.dumps(site.address + fragment)})")
+                address = json.dumps(site.address + fragment)
+                site.evaluate_in(tab, f"setTimeout(() => location = {address})")
                 time.sleep(gap)
             for tab in tabs:
                 site.wait_for_page(tab)
@@ -81,17 +73,18 @@ class FirstVisits(unittest.TestCase):
 
     def expect_no_lost_link(self, tabs):
         def kept_seeds():
-            return {site.run(tab, "JSON.parse(localStorage.clapper).seed") for tab in tabs}
+            return {site.evaluate_in(tab, "JSON.parse(localStorage.clapper).seed") for tab in tabs}
 
         # Once every tab has a day and they agree on the save, none has anything left to write.
-        self.assertTrue(becomes_true(lambda: all(site.run(tab, HAS_DAY) for tab in tabs)))
+        self.assertTrue(becomes_true(lambda: all(site.evaluate_in(tab, HAS_DAY) for tab in tabs)))
         self.assertTrue(becomes_true(lambda: len(kept_seeds()) == 1))
         links = {tab: SEEDS[fragment] for tab, fragment in tabs.items() if fragment in SEEDS}
         unkept = [tab for tab, seed in links.items() if kept_seeds() != {seed}]
         for tab in unkept:
-            self.assertTrue(becomes_true(lambda: site.run(tab, IS_ASKING)), "a link was lost")
+            is_asking = becomes_true(lambda: site.evaluate_in(tab, IS_ASKING))
+            self.assertTrue(is_asking, "a link was lost")
         if unkept:
-            site.run(unkept[0], AGREE)
+            site.evaluate_in(unkept[0], "press('Start again')")
             self.assertTrue(becomes_true(lambda: kept_seeds() == {links[unkept[0]]}))
 
     def test_a_link_beside_the_plain_address(self):
@@ -110,7 +103,7 @@ class FirstVisits(unittest.TestCase):
         for (fragment, moment), save in itertools.product(moments, SAVES):
             with self.subTest(fragment=fragment, moment=moment, save=save):
                 script = RIVAL + f"window.outcome = saveAfter({moment}, {json.dumps(save)});"
-                outcome = site.evaluate(None, script, "outcome", site.address + fragment)
+                outcome = site.reset_and_visit(None, script, "outcome", site.address + fragment)
                 self.assertEqual(outcome, {"isFirst": True, "kept": save})
 
     def test_a_new_day_gives_way_to_any_save_that_comes_while_it_is_drawn(self):
@@ -120,7 +113,7 @@ class FirstVisits(unittest.TestCase):
                   press("Start again");
                   return saveAfter({DRAWING}, {json.dumps(save)});
                 }})"""
-                outcome = site.evaluate({"seed": 1}, RIVAL, steps)
+                outcome = site.reset_and_visit({"seed": 1}, RIVAL, steps)
                 self.assertEqual(outcome, {"isFirst": True, "kept": save})
 
     def test_a_hop_while_a_new_day_is_drawn_is_not_taken_for_another_tabs(self):
@@ -132,12 +125,9 @@ class FirstVisits(unittest.TestCase):
           await pause(1000);
           return [JSON.parse(localStorage.clapper).version, document.querySelector(".toast")];
         })()"""
-        self.assertEqual(site.evaluate({"seed": 1}, RIVAL, steps), [2, None])
+        self.assertEqual(site.reset_and_visit({"seed": 1}, RIVAL, steps), [2, None])
 
 
 if __name__ == "__main__":
-    # If Chromium hangs, stop as Ctrl-C would.
-    signal.signal(signal.SIGALRM, signal.default_int_handler)
-    signal.alarm(400)
-    with open_site(os.environ["SITE"]) as site:
+    with open_site(os.environ["SITE"], time_limit=400) as site:
         unittest.main()

@@ -3,14 +3,14 @@
 import os
 import pathlib
 import shutil
-import signal
 import sys
 import tempfile
 import unittest
 
 sys.dont_write_bytecode = True
 
-from ear.browser import open_site
+from driver.browser import open_site
+from driver.moves import TO_THE_CHAPEL
 
 FOLDER = "games/clapper/"
 USUAL_DAY = {
@@ -23,30 +23,10 @@ USUAL_DAY = {
     },
     "moves": [],
 }
-WAY_HOME = [
-    {"walk": "inn"},
-    {"strike": ["copper_pan", 3]},
-    {"walk": "mill"},
-    {"strike": ["wheel", 1]},
-    {"walk": "chapel"},
-    {"strike": ["chapel_bell", 1]},
-    "stay_for_good",
-]
+WAY_HOME = TO_THE_CHAPEL + [{"strike": ["chapel_bell", 1]}, "stay_for_good"]
 COPY_LINK = "Copy a link to this day"
 
 VISITOR = """
-async function until(find) {
-  for (const end = performance.now() + 20000; performance.now() < end; ) {
-    const found = find();
-    if (found) return found;
-    await new Promise(requestAnimationFrame);
-  }
-  throw new Error(`${find} found nothing`);
-}
-
-const button = (label) =>
-  until(() => [...document.querySelectorAll("button")].find((one) => one.textContent === label));
-
 window.copyWith = async (label, isAllowed) => {
   let copied = null;
   navigator.clipboard.writeText = async (text) => {
@@ -54,7 +34,7 @@ window.copyWith = async (label, isAllowed) => {
     copied = text;
   };
   document.execCommand = () => false;
-  (await button(label)).click();
+  await press(label);
   const toast = await until(() => document.querySelector(".toast"));
   const words = [...toast.childNodes].filter((part) => part.nodeName !== "BUTTON");
   const notice = words.map((part) => part.textContent).join("");
@@ -62,7 +42,7 @@ window.copyWith = async (label, isAllowed) => {
 };
 
 window.look = async () => {
-  await button("Try this day again");
+  await waitForButton("Try this day again");
   await until(() => !location.href.includes("#"));
   const pictures = [document.querySelector("image"), document.querySelector("link[rel=icon]")];
   const replies = await Promise.all(pictures.map((one) => fetch(one.getAttribute("href"))));
@@ -81,11 +61,11 @@ class Links(unittest.TestCase):
             with self.subTest(path):
                 page = site.address + path
                 played = USUAL_DAY | {"moves": [{"walk": "inn"}]}
-                mine = site.evaluate(played, VISITOR, f"copyWith({COPY_LINK!r}, true)", page)
+                mine = site.reset_and_visit(played, VISITOR, f"copyWith({COPY_LINK!r}, true)", page)
                 self.assertEqual((mine["notice"], mine["save"]), ("The link is copied.", played))
                 self.assertTrue(mine["copied"].startswith(page + "#"), mine["copied"])
 
-                friend = site.evaluate(None, VISITOR, "look()", mine["copied"])
+                friend = site.reset_and_visit(None, VISITOR, "look()", mine["copied"])
                 self.assertEqual(
                     friend, {"address": page, "save": USUAL_DAY, "pictures": [200, 200]}
                 )
@@ -95,17 +75,14 @@ class Links(unittest.TestCase):
         for save, label in [(USUAL_DAY, COPY_LINK), (at_home, "Copy the tale")]:
             with self.subTest(label):
                 steps = f"copyWith({label!r}, false)"
-                mine = site.evaluate(save, VISITOR, steps, site.address + FOLDER)
+                mine = site.reset_and_visit(save, VISITOR, steps, site.address + FOLDER)
                 self.assertEqual(
                     mine, {"copied": None, "notice": "This browser wouldn't copy it.", "save": save}
                 )
 
 
 if __name__ == "__main__":
-    # If Chromium hangs, stop as Ctrl-C would.
-    signal.signal(signal.SIGALRM, signal.default_int_handler)
-    signal.alarm(180)
     with tempfile.TemporaryDirectory() as top:
         shutil.copytree(os.environ["SITE"], pathlib.Path(top, FOLDER))
-        with open_site(top) as site:
+        with open_site(top, time_limit=180) as site:
             unittest.main()

@@ -1,24 +1,18 @@
 #!/usr/bin/env python3
 """Clicks the built page's buttons, and checks the sound that would reach the loudspeakers."""
 import os
-import signal
 import sys
 import unittest
 
 sys.dont_write_bytecode = True
 
+from driver.browser import open_site
+from driver.moves import TO_THE_CHAPEL
 from ear.analysis import between, notes_in, peak, stroke_times
-from ear.browser import open_site
+from ear.recording import record
 
 # Home is the chapel for each of these seeds, and between them the chords have all twelve notes.
 CHORDS = {1: "C4 D4 D5 E5", 21: "G3 D4 A4 G5", 56: "A3 G4 C5 G5", 57: "G3 E4 D5 A5"}
-TO_THE_CHAPEL = [
-    {"walk": "inn"},
-    {"strike": ["copper_pan", 4]},
-    {"walk": "mill"},
-    {"strike": ["wheel", 1]},
-    {"walk": "chapel"},
-]
 STROKES = ["One stroke", "Two strokes", "Three strokes", "Four strokes", "Five strokes"]
 
 
@@ -39,48 +33,48 @@ class Listening(unittest.TestCase):
     def test_the_memory_is_the_chord(self):
         for seed, chord in CHORDS.items():
             with self.subTest(chord=chord):
-                self.assert_heard(site.record({"seed": seed}, [(0.4, "Remember it")], 2), chord, 1)
+                self.assert_heard(record(site, {"seed": seed}, [(0.4, "Remember it")], 2), chord, 1)
 
     def test_the_true_bell_sounds_the_chord_however_often_it_is_struck(self):
         for seed, chord in CHORDS.items():
             for count, strokes in enumerate(STROKES, 1):
                 with self.subTest(chord=chord, strokes=count):
                     save = {"seed": seed, "moves": TO_THE_CHAPEL}
-                    sound = site.record(save, [(0.4, f"{strokes} on the chapel bell")], 3)
+                    sound = record(site, save, [(0.4, f"{strokes} on the chapel bell")], 3)
                     self.assert_heard(sound, chord, count)
 
     def test_strikes_in_quick_succession_do_not_cancel_a_note(self):
         # G3 comes back almost exactly out of phase after 0.36 s.
         clicks = [(time, "One stroke on the chapel bell") for time in (0.4, 0.76, 1.12, 1.48)]
-        sound = site.record({"seed": 21, "moves": TO_THE_CHAPEL}, clicks, 3)
+        sound = record(site, {"seed": 21, "moves": TO_THE_CHAPEL}, clicks, 3)
         self.assert_heard(sound, CHORDS[21], 4)
 
     def test_the_first_stroke_of_a_visit_is_as_loud_as_the_next(self):
-        left, _ = site.record({"seed": 1}, [(0.4, "Two strokes on the milk churn")], 2)
+        left, _ = record(site, {"seed": 1}, [(0.4, "Two strokes on the milk churn")], 2)
         self.assertGreater(peak(between(left, 0.43, 0.48)), 0.8 * peak(between(left, 0.79, 0.84)))
 
     def test_the_memory_is_fainter_than_the_bell(self):
         save = {"seed": 1, "moves": TO_THE_CHAPEL}
-        memory, _ = site.record(save, [(0.4, "Remember it")], 1)
-        bell, _ = site.record(save, [(0.4, "One stroke on the chapel bell")], 1)
+        memory, _ = record(site, save, [(0.4, "Remember it")], 1)
+        bell, _ = record(site, save, [(0.4, "One stroke on the chapel bell")], 1)
         self.assertLess(peak(memory), 0.8 * peak(bell))
 
     def test_the_homecoming_sounds_the_chord(self):
         save = {"seed": 1, "moves": TO_THE_CHAPEL + [{"strike": ["chapel_bell", 1]}]}
-        self.assert_heard(site.record(save, [(0.4, "Stay for good")], 2), CHORDS[1], 1)
+        self.assert_heard(record(site, save, [(0.4, "Stay for good")], 2), CHORDS[1], 1)
 
     def test_a_chord_is_heard_without_the_one_before_it(self):
         clicks = [(0.4, "Listen to the wind in the abbey bell"), (1.2, "Remember it")]
-        left, _ = site.record({"seed": 1}, clicks, 2)
+        left, _ = record(site, {"seed": 1}, clicks, 2)
         self.assertEqual(notes_in(between(left, 0.8, 1.2)), "G3 G4 D5 E5")
         self.assertEqual(notes_in(between(left, 1.6, 2.0)), CHORDS[1])
 
     def test_an_imagined_signal_has_its_pitch_and_strokes(self):
         clicks = [(0.2, "Wren"), (0.4, "Imagine the signal for a flood")]
-        self.assert_heard(site.record({"seed": 1}, clicks, 3), "C4", 4)
+        self.assert_heard(record(site, {"seed": 1}, clicks, 3), "C4", 4)
 
     def test_an_alarm_follows_its_strike_from_its_own_side(self):
-        left, right = site.record({"seed": 1}, [(0.4, "Three strokes on the milk churn")], 5)
+        left, right = record(site, {"seed": 1}, [(0.4, "Three strokes on the milk churn")], 5)
         self.assert_heard([between(left, 0, 3), between(right, 0, 3)], "E4 E5", 3)
 
         # Marta beats her gong to the east of the ditch.
@@ -96,15 +90,12 @@ class Listening(unittest.TestCase):
             (1.0, "Mute"),
             (2.0, "Remember it"),
         ]
-        left, _ = site.record({"seed": 1}, clicks, 3)
+        left, _ = record(site, {"seed": 1}, clicks, 3)
         self.assertGreater(peak(between(left, 0.4, 0.6)), 0.1)
         self.assertLess(peak(between(left, 0.75, 2.0)), 0.001)
         self.assertEqual(notes_in(between(left, 2.4, 2.8)), CHORDS[1])
 
 
 if __name__ == "__main__":
-    # If Chromium hangs, stop as Ctrl-C would.
-    signal.signal(signal.SIGALRM, signal.default_int_handler)
-    signal.alarm(300)
-    with open_site(os.environ["SITE"]) as site:
+    with open_site(os.environ["SITE"], time_limit=300) as site:
         unittest.main()

@@ -24,11 +24,6 @@
     }
   }
 
-  function findButton(label) {
-    return [...document.querySelectorAll("button")]
-      .find(button => (button.ariaLabel ?? button.textContent) === label);
-  }
-
   // As on a phone, nothing is heard unless the page asks for the sound to be resumed.
   let context, isAwake = false;
   window.AudioContext = function () { return context; };

@@ -1,6 +1,4 @@
-"""Serves the built site, and records what it plays in Chromium."""
-import array
-import base64
+"""Serves the built site, and drives it in Chromium."""
 import contextlib
 import functools
 import http.server
@@ -8,11 +6,12 @@ import json
 import os
 import pathlib
 import shutil
+import signal
 import subprocess
 import tempfile
 import threading
 
-RECORDER = pathlib.Path(__file__).with_name("recorder.js").read_text()
+BUTTONS = pathlib.Path(__file__).with_name("buttons.js").read_text()
 NAMES = ["chrome-headless-shell", "chromium", "chromium-browser", "google-chrome"]
 
 
@@ -57,22 +56,25 @@ class Browser:
         target = self.call("Target.createTarget", url="about:blank", **options)["targetId"]
         tab = self.call("Target.attachToTarget", targetId=target, flatten=True)["sessionId"]
         self.call("Page.enable", tab)
+        self.call("Page.addScriptToEvaluateOnNewDocument", tab, source=BUTTONS)
         return target, tab
 
     def wait_for_page(self, tab):
         while (tab, "Page.frameNavigated") not in self.events:
             self.receive()
 
-    def run(self, tab, expression):
+    def evaluate_in(self, tab, expression):
+        """Awaits an expression in a tab that's already open."""
         reply = self.call(
             "Runtime.evaluate", tab, expression=expression, awaitPromise=True, returnByValue=True
         )
         return reply["result"].get("value")
 
-    def evaluate(self, save, script, expression, address=None):
-        """Opens a saved game, running a script before it loads, and awaits an expression there.
+    def reset_and_visit(self, save, script, expression, address=None):
+        """Opens the page in a new tab, awaits an expression there, and closes the tab.
 
-        If the save is None, it's a first visit.
+        Before the page loads, this clears the storage, stores the save and runs the script. If the
+        save is None, it's a first visit.
         """
         target, tab = self.open_blank_tab()
         setup = "localStorage.clear();"
@@ -81,14 +83,9 @@ class Browser:
         self.call("Page.addScriptToEvaluateOnNewDocument", tab, source=setup + script)
         self.call("Page.navigate", tab, url=address or self.address)
         self.wait_for_page(tab)
-        value = self.run(tab, expression)
+        value = self.evaluate_in(tab, expression)
         self.call("Target.closeTarget", targetId=target)
         return value
-
-    def record(self, save, clicks, seconds):
-        """Opens a saved game, and returns the left and right channels as buttons are clicked."""
-        channels = self.evaluate(save, RECORDER, f"record({json.dumps(clicks)}, {seconds})")
-        return [array.array("f", base64.b64decode(text)) for text in channels]
 
 
 def find_chromium():
@@ -99,7 +96,10 @@ def find_chromium():
 
 
 @contextlib.contextmanager
-def open_site(folder):
+def open_site(folder, time_limit):
+    """In case Chromium hangs, the script is stopped after `time_limit` seconds, as by Ctrl-C."""
+    signal.signal(signal.SIGALRM, signal.default_int_handler)
+    signal.alarm(time_limit)
     handler = functools.partial(QuietHandler, directory=folder)
     server = http.server.ThreadingHTTPServer(("127.0.0.1", 0), handler)
     threading.Thread(target=server.serve_forever, daemon=True).start()
