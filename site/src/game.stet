@@ -27,6 +27,8 @@ pub var days_begun = 0
 
 pub fn play(move: Move) {
   playback.skip()
+
+  // The move is judged by the kept day, which another tab may have played on.
   keeping.catch_up()
   if not keeping.has_day { return }
 
@@ -86,8 +88,7 @@ pub fn new_game(seed: Int, last: Dares?) -> SavedGame {
 pub action start_new_day() {
   skip if running
 
-  keeping.catch_up()
-  save_when_asked = keeping.kept_text()
+  save_when_asked = keeping.look_before_asking()
   if not await agrees_to(questions.about_new_day(@at_stake)) { return }
   var seed = new_seed()
   while cast_bells(seed).memory == @today.tuning.memory { seed = new_seed() }
@@ -100,9 +101,8 @@ pub action start_new_day() {
 pub action try_again() {
   skip if running
 
-  keeping.catch_up()
+  save_when_asked = keeping.look_before_asking()
   if not keeping.has_day { return }
-  save_when_asked = keeping.kept_text()
   if not await agrees_to(questions.about_another_try(@dares is not none)) { return }
   if keeping.forget_moves(save_when_asked) { @tries += 1 } else { tell_of_spared_day() }
 }

@@ -49,6 +49,12 @@ pub fn kept_text() -> Text? { Storage.get(:local, save_key) }
 // about to decide something by them calls this first.
 pub fn catch_up() { @saved.read_again() }
 
+// A question has to be about the day that's kept now. This returns the text to check a yes against.
+pub fn look_before_asking() -> Text? {
+  catch_up()
+  kept_text()
+}
+
 // The browser tells of other tabs' saves only between tasks. So after slow work, such as drawing
 // dares, even `kept_text` is out of date until this returns.
 pub fn hear_other_tabs() {
@@ -106,7 +112,9 @@ pub fn replace_day(game: SavedGame, save_when_asked: Text?) -> Bool {
   true
 }
 
-// Carries out a yes to another try, or returns false if the save has changed since the question.
+// Carries out a yes to another try. If the save has changed since the question, this returns false,
+// and a tab that follows the kept day shows the change.
+//
 // This is meant to check less than `replace_day`. As with a move, `keep_moves` never writes over a
 // day that this tab didn't show, so a tab that couldn't save is free to try its own day again.
 pub fn forget_moves(save_when_asked: Text?) -> Bool {
