@@ -67,11 +67,11 @@ test "the day comes back if another tab mends its save, and a new one if that's 
 }
 
 test "agreeing to forget one day doesn't forget another that was saved meanwhile" {
-  asked_about = each(at_the_inn, nine_strokes)
+  first_save = each(at_the_inn, nine_strokes)
   other = each(kept("abbey.json"), from_the_future)
-  tab = open_saved_game(asked_about)
+  tab = open_saved_game(first_save)
   tab.click(
-    if asked_about == at_the_inn {
+    if first_save == at_the_inn {
       each("New day", "Try this day again")
     } else {
       "Start a new day"

@@ -1,8 +1,8 @@
 import test_tabs { BrowserTab, becomes_true, css, open_tab, wait }
 import ../audio/speaker { Speaker }
 import ../helpers {
-  SilentSpeaker, follow, is_drawn_at, open_day, open_known_game, save_in, spared, standings,
-  usual_link, whereabouts,
+  SilentSpeaker, follow, is_drawn_at, make_moves, open_day, open_known_game, save_in, spared,
+  standings, usual_link, whereabouts,
 }
 import ../rules/casting { cast_bells }
 import ../rules/day { Move, play_all, way_home }
@@ -103,6 +103,17 @@ test "a day that spares nobody sounds its chord once more, sums itself up and ca
   // test/links.py has a browser that refuses.
   tab.click("Copy the tale")
   expect tab.is_visible("The tale is copied.")
+}
+
+test "the example in README.md ends as it says" {
+  tab = open_tab("/{usual_link}")
+  make_moves(tab, way_home)
+  expect tab.texts(css(".epilogue, .score")) == [
+    "At 7:00 am the chapel bell had its tongue back, and the valley had some explaining to do.",
+    "There were reports of 2 dinners, 2 weddings, 1 flood and 1 wolf. It was all you. "
+      + "Wren, Bram, Miss Quill, Old Ives, Pike and Sister Agnes had a quiet day.",
+    "You won 1 of 3 dares.",
+  ]
 }
 
 // Each of these seeds wanders home to a different bell.
