@@ -71,11 +71,7 @@ test "agreeing to forget one day doesn't forget another that was saved meanwhile
   other = each(kept("abbey.json"), from_the_future)
   tab = open_saved_game(first_save)
   tab.click(
-    if first_save == at_the_inn {
-      each("New day", "Try this day again")
-    } else {
-      "Start a new day"
-    }
+    if first_save == at_the_inn { each("New day", "Try this day again") } else { "Start a new day" }
   )
   put_save(tab, other, is_heard: each(true, false))
   tab.click("Start again")

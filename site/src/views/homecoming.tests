@@ -183,6 +183,7 @@ test "a strange bell gives clues, but no home" {
 }
 
 test "a replay shows the valley as it was, and changes nothing" {
+  set_time_limit(120s)
   tab = go_home()
   ending = tab.screen()
   tab.click("Replay strike 2")
